@@ -1,0 +1,31 @@
+// The number that a finite pattern names, by the definition in IEEE 754.
+fn named_number(bits: Int) -> F64 {
+  exponent = bits / 1024 % 32
+  fraction = F64(bits % 1024) / 1024.0
+  size = if exponent == 0 { fraction.ldexp(-14) } else { (1.0 + fraction).ldexp(exponent - 15) }
+  if bits >= 32_768 { -size } else { size }
+}
+
+test "the patterns at the edges of each class" {
+  sign = each(u16(0), u16(0x8000))
+  expect flaw(F16.from_bits(sign)) is none
+  expect flaw(F16.from_bits(sign | 0x0001)) == :subnormal
+  expect flaw(F16.from_bits(sign | 0x03ff)) == :subnormal
+  expect flaw(F16.from_bits(sign | 0x0400)) is none
+  expect flaw(F16.from_bits(sign | 0x7bff)) is none
+  expect flaw(F16.from_bits(sign | 0x7c00)) == :infinite
+  expect flaw(F16.from_bits(sign | 0x7c01)) == :nan
+  expect flaw(F16.from_bits(sign | 0x7fff)) == :nan
+}
+
+test "every usable pattern has exactly the value that its bits name" {
+  var usable = 0
+  for bits in 0..65_536 {
+    x = F16.from_bits(u16(bits))
+    if flaw(x) is not none { continue }
+    expect value(x).bits() == named_number(bits).bits()
+    usable += 1
+  }
+
+  expect usable == 2 * (30 * 1024 + 1)
+}
