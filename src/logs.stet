@@ -1,0 +1,86 @@
+// A counter's log. All numbers are little-endian.
+//
+//   4 bytes       "FCL1"
+//   4 bytes       the crystal's serial number
+//   4 bytes       its nominal frequency in hertz
+//   6 bytes each  records: the deviation in ppm, the temperature in °C and a word of flags
+import ./records { Record, record_size }
+
+const magic = "FCL1"
+const header_size = 12
+
+pub type NotALog = wrong_magic | short_header
+
+NotALog is Shown {
+  fn text(self) -> LogLine {
+    match self {
+      :wrong_magic => "not a counter log: it doesn't start with FCL1"
+      :short_header => "the log ends before the end of its 12-byte header"
+    }
+  }
+}
+
+// The bytes after the last whole record.
+pub data Tail { offset: Size, size: Size }
+
+pub type CounterLog {
+  pub readonly serial: u32,
+  pub readonly nominal_hz: u32,
+  pub readonly bytes: [u8],
+  pub readonly rejected: List<Bool>,  // One for each whole record.
+}
+  claim @bytes.size >= 12 and @rejected.size == (@bytes.size - 12) / 6
+  claim every i in 0..@rejected.size { @rejected[i] == records.must_reject(@bytes, 12 + 6 * i) }
+
+pub fn decode(bytes: [u8]) -> CounterLog {
+  claim succeeds == (bytes.size >= 12 and bytes[..4] == "FCL1".bytes)
+  claim if succeeds { result.bytes == bytes }
+
+  if not magic.bytes.starts_with(bytes.first_items(magic.size)) { fail NotALog.wrong_magic }
+  if bytes.size < header_size { fail NotALog.short_header }
+
+  CounterLog {
+    serial: bytes.load_le32(4),
+    nominal_hz: bytes.load_le32(8),
+    bytes,
+    rejected: records.classify(bytes[header_size..]),
+  }
+}
+
+// The number of whole records.
+pub fn CounterLog.size(self) -> Size { @rejected.size }
+
+pub fn CounterLog.offset(self, index: Size) -> Size {
+  require index <= @size()
+  claim result == 12 + 6 * index
+
+  header_size + record_size * index
+}
+
+pub fn CounterLog.record(self, index: Size) -> Record {
+  require index < @size()
+  claim records.is_at(result, @bytes, 12 + 6 * index)
+
+  records.read(@bytes, @offset(index))
+}
+
+// Returns none if the record is rejected.
+pub fn CounterLog.kept(self, index: Size) -> Record? {
+  require index < @size()
+  claim (result is none) == records.must_reject(@bytes, 12 + 6 * index)
+  claim if result is some(record) { records.is_at(record, @bytes, 12 + 6 * index) }
+
+  if @rejected[index] { none } else { @record(index) }
+}
+
+pub fn CounterLog.tail(self) -> Tail? {
+  claim (result is none) == ((@bytes.size - 12) % 6 == 0)
+
+  // The tail starts where the records end, and has all the other bytes.
+  claim if result is some(tail) {
+    tail.offset == 12 + 6 * @size() and tail.offset + tail.size == @bytes.size and 0 < tail.size < 6
+  }
+
+  offset = @offset(@size())
+  if offset == @bytes.size { none } else { Tail { offset, size: @bytes.size - offset } }
+}
