@@ -1,6 +1,7 @@
 // The counter's 16-bit floats. They're IEEE 754 binary16: a sign bit, five bits of exponent and ten
 // bits of fraction.
 import half { F16 }
+import ./columns
 
 const exponent_mask: u16 = 0x7c00
 const fraction_mask: u16 = 0x03ff
@@ -30,3 +31,26 @@ pub fn flaw(x: F16) -> Flaw? {
 
 // Returns the same number, with no rounding.
 pub fn value(x: F16) -> F64 { F64(x.to_f32()) }
+
+// Appends every digit of a finite number. The shortest digits that identify it would be a slightly
+// different number. Spaces before it bring the whole part to `whole_width`.
+pub fn add_exact(edit out: Text, x: F16, whole_width: Size) {
+  require x.bits() & exponent_mask != exponent_mask
+
+  // Every finite number is a multiple of 2^-24.
+  exponent = Int(x.bits() >> 10 & 31)
+  fraction = Int(x.bits() & fraction_mask)
+  multiple = if exponent == 0 { fraction } else { (1024 + fraction) << (exponent - 1) }
+  whole = multiple >> 24
+  is_negative = x.bits() >= 0x8000
+  columns.add_spaces(edit out, whole_width - columns.digit_count(whole) - Int(is_negative))
+  if is_negative { out.push('-') }
+  out.add_int(whole)
+
+  var rest = multiple & 0xff_ffff
+  if rest != 0 { out.push('.') }
+  while rest != 0 {
+    out.push('0' + u8((rest * 10) >> 24))
+    rest = (rest * 10) & 0xff_ffff
+  }
+}

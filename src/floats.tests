@@ -29,3 +29,24 @@ test "every usable pattern has exactly the value that its bits name" {
 
   expect usable == 2 * (30 * 1024 + 1)
 }
+
+fn exact(bits: u16) -> Text {
+  var out = ""
+  add_exact(edit out, F16.from_bits(bits), 0)
+  out
+}
+
+test exact {
+  0x0000 => "0"
+  0x8000 => "-0"
+  0x2e66 => "0.0999755859375"
+  0x0401 => "0.000061094760894775390625"
+  0xfbff => "-65504"
+}
+
+test "every finite pattern is printed with all of its digits" {
+  for bits in 0..65_536 {
+    if bits / 1024 % 32 == 31 or bits == 0x8000 { continue }
+    expect exact(u16(bits)) == named_number(bits).to_fixed(24).trim_end_chars("0").trim_suffix(".")
+  }
+}
