@@ -37,12 +37,62 @@ fn is_rejected(record: Record) -> Bool {
   floats.flaw(record.deviation) is not none or floats.flaw(record.temperature) is not none
 }
 
-// Says for each whole record whether it's rejected.
-pub fn classify(body: [u8]) -> List<Bool> {
+// The plain version of `classify`, which takes one record at a time.
+fn plain_classify(body: [u8]) -> List<Bool> {
   claim result.size == body.size / 6
   claim every i in 0..result.size { result[i] == must_reject(body, 6 * i) }
 
   var rejected = List<Bool>()
   for i in 0..body.size / record_size { rejected.push(is_rejected(read(body, record_size * i))) }
   rejected
+}
+
+// Says for each whole record whether it's rejected. Four records fill three 64-bit words.
+pub fn classify(body: [u8]) -> List<Bool> {
+  claim same as plain_classify
+
+  count = body.size / record_size
+  var rejected = List<Bool>()
+  rejected.reserve(count)
+  for group in 0..count / 4 {
+    invariant rejected == plain_classify.after(4 * group).rejected
+
+    rejected.extend(classify_four(body, 4 * record_size * group))
+  }
+
+  for i in count / 4 * 4..count {
+    invariant rejected == plain_classify.after(i).rejected
+
+    rejected.push(is_rejected(read(body, record_size * i)))
+  }
+
+  rejected
+}
+
+inline fn classify_four(body: [u8], at: Size) -> [Bool; 4] {
+  require at + 4 * record_size <= body.size
+  claim every k in 0..4 { result[k] == must_reject(body, at + 6 * k) }
+
+  // From the lowest lane up, with d for a deviation, t for a temperature and f for flags:
+  a = flawed_lanes(body.load_le64(at))       // d0 t0 f0 d1
+  b = flawed_lanes(body.load_le64(at + 8))   // t1 f1 d2 t2
+  c = flawed_lanes(body.load_le64(at + 16))  // f2 d3 t3 f3
+
+  [
+    a & 0x0000_0000_8000_8000 != 0,
+    (a & 0x8000_0000_0000_0000) | (b & 0x0000_0000_0000_8000) != 0,
+    b & 0x8000_8000_0000_0000 != 0,
+    c & 0x0000_8000_8000_0000 != 0,
+  ]
+}
+
+// Sets the top bit of each 16-bit lane that isn't a usable float. The other bits mean nothing.
+inline fn flawed_lanes(word: u64) -> u64 {
+  // With its sign cleared, a lane carries into its top bit when it's at least 0x8000 less what's
+  // added, and never into the next lane.
+  magnitudes = word & 0x7fff_7fff_7fff_7fff
+  has_all_ones = magnitudes + 0x0400_0400_0400_0400
+  is_nonzero = magnitudes + 0x7fff_7fff_7fff_7fff
+  has_exponent = magnitudes + 0x7c00_7c00_7c00_7c00
+  has_all_ones | (is_nonzero & ~has_exponent)
 }
