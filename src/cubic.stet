@@ -21,6 +21,7 @@ pub data Point { temperature: F64, count: F64, mean_deviation: F64 }
 pub type Cubic {
   knots: [F64; 4],  // No term uses the last one.
   weights: Terms,
+  noise: F64,  // Deviations that are closer than this can't be told apart.
 }
 
 // Returns none for fewer than four points, which many cubics fit equally well. The points have to
@@ -60,7 +61,7 @@ pub fn fit(points: [Point]) -> Cubic? {
     scaled_weights.of[k] = 0.0
   }
 
-  Cubic { knots, weights: scaled_weights * scales }
+  Cubic { knots, weights: scaled_weights * scales, noise }
 }
 
 pub fn Cubic.at(self, temperature: F64) -> F64 { newton_terms(@knots, temperature).dot(@weights) }
@@ -74,6 +75,34 @@ pub fn Cubic.around(self, center: F64) -> Terms {
   }
 
   sum
+}
+
+pub type Turn = maximum | minimum
+pub data Turnover { turn: Turn, temperature: F64, deviation: F64 }
+
+// Returns the places where the slope changes sign, coldest first.
+pub fn Cubic.turnovers(self) -> List<Turnover> {
+  center = @knots[2]  // This one is inside the sweep.
+  [_, a1, a2, a3] = @around(center).of
+  if a3 == 0.0 {
+    if a2 == 0.0 { return [] }
+    return [@turnover(if a2 < 0.0 { :maximum } else { :minimum }, center - a1 / (2.0 * a2))]
+  }
+
+  // The slope is a1 + 2 a2 x + 3 a3 x^2. This form of its roots never subtracts two near numbers.
+  discriminant = a2 * a2 - 3.0 * a1 * a3
+  if discriminant <= 0.0 { return [] }
+  q = -(a2 + discriminant.sqrt().copysign(a2))
+  (one, other) = (center + q / (3.0 * a3), center + a1 / q)
+  lower = @turnover(if a3 > 0.0 { :maximum } else { :minimum }, min(one, other))
+  upper = @turnover(if a3 > 0.0 { :minimum } else { :maximum }, max(one, other))
+
+  // Rounding can put a tiny wiggle in a curve that only levels off.
+  if (lower.deviation - upper.deviation).abs() <= @noise { [] } else { [lower, upper] }
+}
+
+fn Cubic.turnover(self, turn: Turn, temperature: F64) -> Turnover {
+  Turnover { turn, temperature, deviation: @at(temperature) }
 }
 
 fn newton_terms(knots: [F64; 4], temperature: F64) -> Terms {

@@ -71,3 +71,27 @@ test "the residuals have no part of any cubic left in them" (rows: List<(u16, i1
     expect left.abs() <= 1e-10 * size
   }
 }
+
+fn turnovers_of(curve: fn(F64) -> F64) -> List<(Turn, F64, F64)> {
+  fitted = fit(points_on(curve)) else panic("there are enough points")
+  fitted.turnovers().map(it => (it.turn, it.temperature.round_to(6), it.deviation.round_to(6)))
+}
+
+test "an AT cut turns over on each side of its inflection" {
+  expect turnovers_of(t => 1e-4 * (t - 26.0).powi(3) - 0.27 * (t - 26.0))
+    == [(:maximum, -4.0, 5.4), (:minimum, 56.0, -5.4)]
+  expect turnovers_of(t => -1e-4 * t.powi(3) + 3.0 * t)
+    == [(:minimum, -100.0, -200.0), (:maximum, 100.0, 200.0)]
+}
+
+test "a parabola turns over once" {
+  expect turnovers_of(t => 1.0 - 0.034 * (t - 25.0).powi(2)) == [(:maximum, 25.0, 1.0)]
+  expect turnovers_of(t => 0.034 * (t - 90.0).powi(2) - 2.0) == [(:minimum, 90.0, -2.0)]
+}
+
+test "a curve that never falls has no turnover" (inflection: i8) {
+  expect turnovers_of(_ => 0.0).is_empty() and turnovers_of(_ => 0.7).is_empty()
+  expect turnovers_of(t => 0.3 * t).is_empty()
+  expect turnovers_of(t => 1e-4 * (t - F64(inflection)).powi(3)).is_empty()
+  expect turnovers_of(t => 1e-4 * (t - F64(inflection)).powi(3) + 0.1 * t).is_empty()
+}
