@@ -66,12 +66,18 @@ pub fn fit(points: [Point]) -> Cubic? {
 
 pub fn Cubic.at(self, temperature: F64) -> F64 { newton_terms(@knots, temperature).dot(@weights) }
 
-// Returns the coefficients of the powers of (temperature - center).
+// Returns the coefficients of the powers of (temperature - center). One whose term is only rounding
+// error all through the sweep is returned as 0.
 pub fn Cubic.around(self, center: F64) -> Terms {
-  var sum = zero
+  var sum = zero, reach = 0.0
   for k in reverse 0..4 {
     [a0, a1, a2, _] = sum.of
     sum = Terms { of: [@weights.of[k], a0, a1, a2] } + sum * (center - @knots[k])
+    reach = max(reach, (center - @knots[k]).abs())
+  }
+
+  for k in 0..4 {
+    if sum.of[k].abs() * reach.powi(k) <= @noise { sum.of[k] = 0.0 }
   }
 
   sum

@@ -32,6 +32,22 @@ pub fn flaw(x: F16) -> Flaw? {
 // Returns the same number, with no rounding.
 pub fn value(x: F16) -> F64 { F64(x.to_f32()) }
 
+// A float's place among all of them in order of value. The two zeros share the middle one.
+pub type Rank = Int where 0 <= it < rank_count
+pub const rank_count = 65_535
+const zero_rank = 32_767
+
+pub fn rank(x: F16) -> Rank {
+  magnitude = Int(x.bits() & 0x7fff)
+  if x.bits() >= 0x8000 { zero_rank - magnitude } else { zero_rank + magnitude }
+}
+
+pub fn of_rank(place: Rank) -> F16 {
+  claim rank(result) == place
+
+  F16.from_bits(u16(if place < zero_rank { 0x8000 + zero_rank - place } else { place - zero_rank }))
+}
+
 // Appends every digit of a finite number. The shortest digits that identify it would be a slightly
 // different number. Spaces before it bring the whole part to `whole_width`.
 pub fn add_exact(edit out: Text, x: F16, whole_width: Size) {

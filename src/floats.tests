@@ -30,6 +30,16 @@ test "every usable pattern has exactly the value that its bits name" {
   expect usable == 2 * (30 * 1024 + 1)
 }
 
+test "ranks are in the order of the values" {
+  lowest = rank(F16.from_f32(-65_504.0))
+  highest = rank(F16.from_f32(65_504.0))
+  for place in lowest..highest { expect value(of_rank(place)) < value(of_rank(place + 1)) }
+  for bits in 0..65_536 {
+    x = F16.from_bits(u16(bits))
+    if bits / 1024 % 32 != 31 { expect value(of_rank(rank(x))) == value(x) }
+  }
+}
+
 fn exact(bits: u16) -> Text {
   var out = ""
   add_exact(edit out, F16.from_bits(bits), 0)

@@ -1,6 +1,7 @@
 // The command: reads a frequency counter's log, and prints the report on it.
 import cli
 import io
+import ./fitting { Fit }
 import ./logs { CounterLog }
 import ./report
 
@@ -12,16 +13,16 @@ data Options {
 
 Options is cli.Cli { log as "LOG", summary as "-s --summary" }
 
-fn print_report(log: CounterLog, lists_records: Bool) {
+fn print_report(log: CounterLog, fit: Fit?, lists_records: Bool) {
   io.with_stdout(add => {
-    add(report.summary(log))
+    add(report.summary(log, fit))
     if not lists_records { return }
 
     add("\n{report.heading}")
     var row = ""
     for index in 0..log.size() {
       row.clear()
-      report.add_row(edit row, log, index)
+      report.add_row(edit row, log, fit, index)
       add(row)
     }
   })
@@ -34,9 +35,15 @@ fn main() -> u8 {
   }
 
   log = logs.decode(bytes) catch e { return io.report(2, "fclog: {e}") }
-  print_report(log, not options.summary) catch e {
+  fit = fitting.fit(log)
+  print_report(log, fit, not options.summary) catch e {
     return io.report(3, "fclog: the report is incomplete: {e}")
   }
 
-  if log.tail() is none { 0 } else { io.report(1, "fclog: the log has a truncated tail") }
+  if log.tail() is not none { return io.report(1, "fclog: the log has a truncated tail") }
+  if fit is none {
+    return io.report(1, "fclog: there are too few kept samples to fit a curve")
+  }
+
+  0
 }

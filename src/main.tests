@@ -25,21 +25,60 @@ test "each record is listed with its offset, and the tail isn't" with scenarios 
       crystal 1042, nominal 10000000 Hz
       4 records: 2 kept, 2 rejected
       truncated tail: 5 bytes at offset 36, not decoded
+      no fit: a cubic needs kept samples at four or more temperatures
 
-        offset  temperature_C        deviation_ppm        flags  status
-            12     -40                    0.0999755859375 0001   kept
-            18      25               nan:7e00             beef   rejected
-            24  subnormal:0001       infinite:fc00        0000   rejected
-            30      -0                   -0.000061094760894775390625 ffff   kept
+        offset  temperature_C        deviation_ppm        flags residual_ppm  status
+            12     -40                    0.0999755859375 0001             -  kept
+            18      25               nan:7e00             beef             -  rejected
+            24  subnormal:0001       infinite:fc00        0000             -  rejected
+            30      -0                   -0.000061094760894775390625 ffff             -  kept
 
       """
   })
 }
 
-test "a log with no records" with scenarios {
+test "a log with no records has no fit" with scenarios {
   with_log(sample_logs.header(), () => {
     expect run_command("log --summary") == CommandResult {
-      stdout: "crystal 1042, nominal 10000000 Hz\n0 records: 0 kept, 0 rejected\n",
+      exit_code: 1,
+      stdout: """
+        crystal 1042, nominal 10000000 Hz
+        0 records: 0 kept, 0 rejected
+        no fit: a cubic needs kept samples at four or more temperatures
+
+        """,
+      stderr: "fclog: there are too few kept samples to fit a curve\n",
+    }
+  })
+}
+
+test "a fit, worked by hand" with scenarios {
+  // The curve is 1 - 12 x + x^3. The two samples at 25 °C are on either side of it.
+  bytes =
+    sample_logs.of_numbers([(22.0, 10.0), (23.0, 17.0), (25.0, 1.75), (25.0, 0.25), (26.0, -10.0)])
+  with_log(bytes, () => {
+    expect run_command("log") == CommandResult {
+      stdout: """
+        crystal 1042, nominal 10000000 Hz
+        5 records: 5 kept, 0 rejected
+
+        fit from 22 to 26 C: ppm = a0 + a1 x + a2 x^2 + a3 x^3, with x = T - 25
+          a0 =  1.000000000e+00
+          a1 = -1.200000000e+01
+          a2 =  0.000000000e+00
+          a3 =  1.000000000e+00
+        turnover at 23.00 C: maximum of 17.0000 ppm
+        turnover at 27.00 C: minimum of -15.0000 ppm, outside the sweep
+        residuals: rms 0.4743 ppm, largest 0.7500 ppm at offset 24
+
+          offset  temperature_C        deviation_ppm        flags residual_ppm  status
+              12      22                   10               0000        0.0000  kept
+              18      23                   17               0000        0.0000  kept
+              24      25                    1.75            0000        0.7500  kept
+              30      25                    0.25            0000       -0.7500  kept
+              36      26                  -10               0000        0.0000  kept
+
+        """,
     }
   })
 }

@@ -1,16 +1,23 @@
 // The text that the engineer reads: a summary, and then a line for each record.
 import half { F16 }
+import printf
 import ./columns
 import ./floats
+import ./fitting { Fit }
 import ./logs { CounterLog }
 
 const offset_width = 8
 const float_width = 21
 const whole_width = 6  // The longest whole part is -65504.
+const residual_width = 13
 
-pub const heading = "  offset  temperature_C        deviation_ppm        flags  status\n"
+// The coefficients are given around this temperature in °C, as on a crystal's data sheet.
+const reference_temperature = 25.0
 
-pub fn summary(log: CounterLog) -> Text {
+pub const heading =
+  "  offset  temperature_C        deviation_ppm        flags residual_ppm  status\n"
+
+pub fn summary(log: CounterLog, fit: Fit?) -> Text {
   rejected = log.rejected.count(is_rejected => is_rejected)
   var out = "crystal {log.serial}, nominal {log.nominal_hz} Hz\n"
   out.add("{log.size().with_noun("record", "records")}: ")
@@ -20,10 +27,50 @@ pub fn summary(log: CounterLog) -> Text {
     out.add("at offset {tail.offset}, not decoded\n")
   }
 
+  if fit is some(found) {
+    add_fit(edit out, found)
+  } else {
+    out.add("no fit: a cubic needs kept samples at four or more temperatures\n")
+  }
+
   out
 }
 
-pub fn add_row(edit out: Text, log: CounterLog, index: Size) {
+fn add_fit(edit out: Text, fit: Fit) {
+  out.add("\nfit from {exact(fit.coldest)} to {exact(fit.hottest)} C: ")
+  out.add("ppm = a0 + a1 x + a2 x^2 + a3 x^3, with x = T - {reference_temperature}\n")
+  for power, coefficient in fit.curve.around(reference_temperature).of {
+    out.add("  a{power} = {printf.format_double(coefficient, 'e', 9).pad_start(16)}\n")
+  }
+
+  turnovers = fit.curve.turnovers()
+  if turnovers.is_empty() { out.add("no turnover\n") }
+  for it in turnovers {
+    is_swept = floats.value(fit.coldest) <= it.temperature <= floats.value(fit.hottest)
+    out.add("turnover at {rounded(it.temperature, 2)} C: {it.turn.name} of {ppm(it.deviation)} ppm")
+    out.add(if is_swept { "\n" } else { ", outside the sweep\n" })
+  }
+
+  out.add("residuals: rms {ppm(fit.rms)} ppm, ")
+  out.add("largest {ppm(fit.largest.residual)} ppm at offset {fit.largest.offset}\n")
+}
+
+fn exact(x: F16) -> Text {
+  var out = ""
+  floats.add_exact(edit out, x, 0)
+  out
+}
+
+fn ppm(x: F64) -> Text { rounded(x, 4) }
+
+// Rounding first keeps a minus sign off a number that's shown as zero.
+fn rounded(x: F64, places: u8) -> Text {
+  require places <= 15
+
+  x.round_to(places).to_fixed(places)
+}
+
+pub fn add_row(edit out: Text, log: CounterLog, fit: Fit?, index: Size) {
   require index < log.size()
 
   offset = log.offset(index)
@@ -32,7 +79,14 @@ pub fn add_row(edit out: Text, log: CounterLog, index: Size) {
   out.add("{offset}  ")
   add_float(edit out, record.temperature)
   add_float(edit out, record.deviation)
-  out.add("{record.flags.hex(4)}   ")
+  out.add(record.flags.hex(4))
+  residual = if fit is some(found) and not log.rejected[index] {
+    ppm(fitting.residual(found.curve, record))
+  } else {
+    "-"
+  }
+
+  out.add(" {residual.pad_start(residual_width)}  ")
   out.add(if log.rejected[index] { "rejected\n" } else { "kept\n" })
 }
 

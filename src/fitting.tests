@@ -1,0 +1,22 @@
+import ./sample_logs
+
+fn fit_of(rows: [(F64, F64)]) -> Fit? { fit(logs.decode(sample_logs.of_numbers(rows))) }
+
+test "the two zeros are one temperature, and a rejected sample adds none" {
+  rows = [(0.0, 1.0), (-0.0, 2.0), (1.0, 1.0), (2.0, 1.0), (2.0, 3.0), (3.0, F64.nan())]
+  expect fit_of(rows) is none
+  expect fit_of(rows + [(3.0, 1.0)]) is not none
+}
+
+test "rejected samples and the order of the records don't move the curve" (more: List<(i8, i8)>) {
+  rows = [(-40.0, 1.0), (0.0, 5.0), (50.0, -5.0), (85.0, 2.0)]
+    + more.map(((t, ppm)) => (F64(t), F64(ppm) / 8.0))
+  mixed = rows.reversed().flat_map(((t, ppm)) => {
+    [(t, F64.nan()), (t, ppm), (F64.infinity(), ppm), (t + 0.5, 1e-6), (1e-6, ppm)]
+  })
+
+  (clean, dirty) = (try fit_of(rows), try fit_of(mixed))
+  expect dirty.curve.around(25.0) == clean.curve.around(25.0)
+  expect dirty.coldest == clean.coldest and dirty.hottest == clean.hottest
+  expect (dirty.rms - clean.rms).abs() < 1e-12
+}
