@@ -1,0 +1,173 @@
+// Finds activity dips: narrow spans of temperature in which every kept sample is past a threshold.
+//
+// The search goes by temperature and not by position in the log, since an oven's readings repeat
+// and jitter. A run of neighboring records could span the temperature of a sample that's on the
+// curve.
+import ./cubic { Cubic }
+import ./fitting
+import ./floats { Rank }
+import ./logs { CounterLog }
+import ./records { Record }
+
+pub data Limits {
+  threshold: F64,  // In ppm, on either side of the curve.
+  max_width: F64,  // In °C, from a dip's coldest sample to its hottest.
+}
+
+// The kept samples of some temperatures, all of which are past the threshold.
+pub data Outliers {
+  count: Size,
+  peak_index: Size,  // The record that's farthest from the curve.
+  peak_residual: F64,
+}
+
+// A longest span of temperatures whose kept samples are all past the threshold. There's a sample at
+// each end.
+pub data Span { coldest: Rank, hottest: Rank, outliers: Outliers }
+
+// Both lists are in order of temperature.
+pub data Findings {
+  dips: List<Span>,
+  too_wide: List<Span>,
+  over_count: Size,  // All the samples that are past the threshold, in a span or not.
+}
+
+pub fn exceeds(residual: F64, threshold: F64) -> Bool { residual.abs() > threshold }
+
+pub fn find(log: CounterLog, curve: Cubic, limits: Limits) -> Findings {
+  // Every kept sample at a temperature inside a dip is past the threshold.
+  claim every dip in result.dips {
+    every rank in dip.coldest..dip.hottest + 1 { is_all_past(log, curve, limits.threshold, rank) }
+  }
+
+  // Wherever there are kept samples and all are past it, the engineer is told.
+  claim every i in 0..log.size() {
+    if log.kept(i) is some(sample)
+        and is_all_past(log, curve, limits.threshold, floats.rank(sample.temperature)) {
+      is_covered(result.dips, floats.rank(sample.temperature))
+        or is_covered(result.too_wide, floats.rank(sample.temperature))
+    }
+  }
+
+  // A span is a dip exactly when it's narrow.
+  claim every span in result.dips { span.width() <= limits.max_width }
+  claim every span in result.too_wide { not (span.width() <= limits.max_width) }
+
+  (levels, over_count) = measure(log, curve, limits.threshold)
+  spans = join(levels)
+  Findings {
+    dips: spans.filter(span => span.width() <= limits.max_width),
+    too_wide: spans.filter(span => not (span.width() <= limits.max_width)),
+    over_count,
+  }
+}
+
+// Whether each kept sample at one temperature is farther from the curve than the threshold.
+spec fn is_all_past(log: CounterLog, curve: Cubic, threshold: F64, rank: Int) -> Bool {
+  every i in 0..log.size() {
+    if log.kept(i) is some(sample) and floats.rank(sample.temperature) == rank {
+      fitting.residual(curve, sample).abs() > threshold
+    }
+  }
+}
+
+spec fn is_covered(spans: [Span], rank: Int) -> Bool {
+  any span in spans { span.coldest <= rank <= span.hottest }
+}
+
+pub fn Span.width(self) -> F64 {
+  floats.value(floats.of_rank(@hottest)) - floats.value(floats.of_rank(@coldest))
+}
+
+// Returns the position in `dips` of the one that covers a kept sample.
+pub fn Findings.dip_of(self, sample: Record) -> Size? {
+  rank = floats.rank(sample.temperature)
+  at = @dips.partition_point(dip => dip.hottest < rank)
+  if (try @dips.get(at)).coldest <= rank { at } else { none }
+}
+
+// What the kept samples at one temperature show. One that's within the threshold decides it.
+type Level = unsampled | within | over(Outliers)
+
+// Returns the level at each rank of temperature, and how many samples are past the threshold.
+fn measure(log: CounterLog, curve: Cubic, threshold: F64) -> (List<Level>, Size) {
+  claim result.0.size == floats.rank_count
+  claim every rank in 0..floats.rank_count {
+    (result.0[rank] is not :within) == is_all_past(log, curve, threshold, rank)
+  }
+
+  claim every i in 0..log.size() {
+    if log.kept(i) is some(sample) { result.0[floats.rank(sample.temperature)] is not :unsampled }
+  }
+
+  var levels = List.filled(floats.rank_count, Level.unsampled), over_count: Size = 0
+  for index in 0..log.size() {
+    sample = log.kept(index) else continue
+    residual = fitting.residual(curve, sample)
+    rank = floats.rank(sample.temperature)
+    if not exceeds(residual, threshold) {
+      levels[rank] = :within
+      continue
+    }
+
+    over_count += 1
+    outlier = Outliers { count: 1, peak_index: index, peak_residual: residual }
+    levels[rank] = match levels[rank] {
+      :unsampled => :over(outlier)
+      :within => :within
+      :over(earlier) => :over(earlier.plus(outlier))
+    }
+  }
+
+  (levels, over_count)
+}
+
+// Joins the temperatures that are over, wherever none that's within lies between them.
+fn join(levels: [Level]) -> List<Span> {
+  require levels.size == floats.rank_count
+  claim every span in result {
+    every rank in span.coldest..span.hottest + 1 { levels[rank] is not :within }
+  }
+
+  claim every rank, level in levels {
+    if level is :over(_) { is_covered(result, rank) }
+  }
+
+  var spans = List<Span>(), is_open = false
+  for rank, level in levels {
+    invariant every span in spans {
+      span.coldest <= span.hottest < rank
+        and every r in span.coldest..span.hottest + 1 { levels[r] is not :within }
+    }
+
+    invariant if is_open {
+      spans.size > 0 and every r in spans[spans.size - 1].coldest..rank { levels[r] is not :within }
+    }
+
+    invariant every r in 0..rank {
+      if levels[r] is :over(_) { is_covered(spans, r) }
+    }
+
+    match level {
+      :unsampled => {}
+      :within => is_open = false
+      :over(outliers) => {
+        if is_open {
+          edit span = spans[spans.size - 1]
+          span.hottest = rank
+          span.outliers = span.outliers.plus(outliers)
+        } else {
+          spans.push(Span { coldest: rank, hottest: rank, outliers })
+          is_open = true
+        }
+      }
+    }
+  }
+
+  spans
+}
+
+fn Outliers.plus(self, other: Outliers) -> Outliers {
+  farther = if other.peak_residual.abs() > @peak_residual.abs() { other } else { self }
+  Outliers { ..farther, count: @count + other.count }
+}
