@@ -1,28 +1,44 @@
 // The command: reads a frequency counter's log, and prints the report on it.
 import cli
 import io
-import ./fitting { Fit }
+import ./dips { Limits }
+import ./fitting
 import ./logs { CounterLog }
-import ./report
+import ./report { Analysis }
+
+type Threshold = F64 where it > 0.0 and it.is_finite(), "has to be a number above 0"
+type Width = F64 where it >= 0.0 and it.is_finite(), "has to be a number that isn't negative"
 
 // Decodes a frequency counter's log of one crystal's temperature sweep.
 data Options {
-  log: cli.FileOrDash,  // the log, or - for standard input
-  summary: Bool,        // leave out the line for each record
+  log: cli.FileOrDash,         // the log, or - for standard input
+  threshold: Threshold = 1.0,  // how far from the curve a dip's samples have to be
+  max_width: Width = 5.0,      // the widest span of temperature that counts as a dip
+  summary: Bool,               // leave out the line for each record
 }
 
-Options is cli.Cli { log as "LOG", summary as "-s --summary" }
+Options is cli.Cli {
+  log as "LOG",
+  threshold as "-t --threshold PPM",
+  max_width as "-w --max-width DEGREES",
+  summary as "-s --summary"
+}
 
-fn print_report(log: CounterLog, fit: Fit?, lists_records: Bool) {
+fn analyze(log: CounterLog, limits: Limits) -> Analysis? {
+  fit = try fitting.fit(log)
+  Analysis { fit, limits, findings: dips.find(log, fit.curve, limits) }
+}
+
+fn print_report(log: CounterLog, analysis: Analysis?, lists_records: Bool) {
   io.with_stdout(add => {
-    add(report.summary(log, fit))
+    add(report.summary(log, analysis))
     if not lists_records { return }
 
     add("\n{report.heading}")
     var row = ""
     for index in 0..log.size() {
       row.clear()
-      report.add_row(edit row, log, fit, index)
+      report.add_row(edit row, log, analysis, index)
       add(row)
     }
   })
@@ -35,13 +51,13 @@ fn main() -> u8 {
   }
 
   log = logs.decode(bytes) catch e { return io.report(2, "fclog: {e}") }
-  fit = fitting.fit(log)
-  print_report(log, fit, not options.summary) catch e {
+  analysis = analyze(log, Limits { threshold: options.threshold, max_width: options.max_width })
+  print_report(log, analysis, not options.summary) catch e {
     return io.report(3, "fclog: the report is incomplete: {e}")
   }
 
   if log.tail() is not none { return io.report(1, "fclog: the log has a truncated tail") }
-  if fit is none {
+  if analysis is none {
     return io.report(1, "fclog: there are too few kept samples to fit a curve")
   }
 

@@ -71,6 +71,9 @@ test "a fit, worked by hand" with scenarios {
         turnover at 27.00 C: minimum of -15.0000 ppm, outside the sweep
         residuals: rms 0.4743 ppm, largest 0.7500 ppm at offset 24
 
+        0 activity dips (past 1 ppm, at most 5 C wide)
+        samples past the threshold: 0 in dips, 0 elsewhere
+
           offset  temperature_C        deviation_ppm        flags residual_ppm  status
               12      22                   10               0000        0.0000  kept
               18      23                   17               0000        0.0000  kept
@@ -79,6 +82,54 @@ test "a fit, worked by hand" with scenarios {
               36      26                  -10               0000        0.0000  kept
 
         """,
+    }
+  })
+}
+
+// An AT cut, sampled at every degree. It drops by 4 ppm from 50 to 52 °C, where the counter also
+// misses a reading, and jumps by 3 ppm at -10 °C.
+fn sweep_with_dips() -> List<u8> {
+  var rows = List<(F64, F64)>()
+  for t in -40..=85 {
+    x = F64(t - 25)
+    jump = if t is 50..=52 { -4.0 } else if t == -10 { 3.0 } else { 0.0 }
+    rows.push((F64(t), 1e-4 * x * x * x - 0.27 * x + jump))
+    if t == 50 { rows.push((50.5, F64.nan())) }
+  }
+
+  sample_logs.of_numbers(rows)
+}
+
+// The offset and the status of each record that isn't simply kept.
+fn marked(report: Str) -> List<Text> {
+  rows = (report.cut_text("status\n").1 else panic("the report lists its records")).lines()
+  rows.filter(row => not row.ends_with("kept")).map(row => "{row[..8].trim()} {row[72..]}")
+}
+
+test "dips are flagged, and their samples are marked" with scenarios {
+  with_log(sweep_with_dips(), () => {
+    result = run_command("log")
+    expect result.exit_code == 0
+    expect result.stdout.contains("\n2 activity dips (past 1 ppm, at most 5 C wide)\n")
+    expect result.stdout.contains("  dip 1: -10 to -10 C, 1 sample, peak 2.")
+    expect result.stdout.contains("  dip 2: 50 to 52 C, 3 samples, peak -3.")
+    expect result.stdout.contains("samples past the threshold: 4 in dips, 0 elsewhere\n")
+    expect marked(result.stdout)
+      == ["192 kept dip 1", "552 kept dip 2", "558 rejected", "564 kept dip 2", "570 kept dip 2"]
+  })
+}
+
+test "the options set how large and how narrow a dip is" with scenarios {
+  with_log(sweep_with_dips(), () => {
+    report = run_command("log --threshold 3.2 --max-width 1.5").stdout
+    expect report.contains("\n0 activity dips (past 3.2 ppm, at most 1.5 C wide)\n")
+    expect report.contains("  too wide for a dip: 50 to 52 C, 3 samples, peak -3.")
+    expect report.contains("samples past the threshold: 0 in dips, 3 elsewhere\n")
+    expect marked(report) == ["552 kept over", "558 rejected", "564 kept over", "570 kept over"]
+
+    for option in ["-t 0", "-t -1", "-t nan", "-t inf", "-w -1", "-w nan"] {
+      refused = run_command("log {option}")
+      expect refused.exit_code == 2 and refused.stdout == ""
     }
   })
 }

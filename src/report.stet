@@ -2,14 +2,17 @@
 import half { F16 }
 import printf
 import ./columns
+import ./dips { Findings, Limits, Span }
 import ./floats
 import ./fitting { Fit }
 import ./logs { CounterLog }
+import ./records { Record }
 
 const offset_width = 8
 const float_width = 21
 const whole_width = 6  // The longest whole part is -65504.
 const residual_width = 13
+const no_residual = "-".pad_start(1 + residual_width)
 
 // The coefficients are given around this temperature in °C, as on a crystal's data sheet.
 const reference_temperature = 25.0
@@ -17,18 +20,22 @@ const reference_temperature = 25.0
 pub const heading =
   "  offset  temperature_C        deviation_ppm        flags residual_ppm  status\n"
 
-pub fn summary(log: CounterLog, fit: Fit?) -> Text {
+// All that's worked out for a log that has a fit.
+pub data Analysis { fit: Fit, limits: Limits, findings: Findings }
+
+pub fn summary(log: CounterLog, analysis: Analysis?) -> Text {
   rejected = log.rejected.count(is_rejected => is_rejected)
   var out = "crystal {log.serial}, nominal {log.nominal_hz} Hz\n"
   out.add("{log.size().with_noun("record", "records")}: ")
-  out.add("{log.size() - rejected} kept, {rejected} rejected\n")
+  out.add("{(log.size() - rejected).with_commas()} kept, {rejected.with_commas()} rejected\n")
   if log.tail() is some(tail) {
     out.add("truncated tail: {tail.size.with_noun("byte", "bytes")} ")
     out.add("at offset {tail.offset}, not decoded\n")
   }
 
-  if fit is some(found) {
-    add_fit(edit out, found)
+  if analysis is some(found) {
+    add_fit(edit out, found.fit)
+    add_dips(edit out, log, found.limits, found.findings)
   } else {
     out.add("no fit: a cubic needs kept samples at four or more temperatures\n")
   }
@@ -55,6 +62,24 @@ fn add_fit(edit out: Text, fit: Fit) {
   out.add("largest {ppm(fit.largest.residual)} ppm at offset {fit.largest.offset}\n")
 }
 
+fn add_dips(edit out: Text, log: CounterLog, limits: Limits, findings: Findings) {
+  out.add("\n{findings.dips.size.with_noun("activity dip", "activity dips")} ")
+  out.add("(past {limits.threshold} ppm, at most {limits.max_width} C wide)\n")
+  for at, dip in findings.dips { out.add("  dip {at + 1}: {describe(log, dip)}\n") }
+  for span in findings.too_wide { out.add("  too wide for a dip: {describe(log, span)}\n") }
+
+  in_dips = findings.dips.sum(dip => dip.outliers.count)
+  elsewhere = findings.over_count - in_dips
+  out.add("samples past the threshold: {in_dips.with_commas()} in dips, ")
+  out.add("{elsewhere.with_commas()} elsewhere\n")
+}
+
+fn describe(log: CounterLog, span: Span) -> Text {
+  ends = "{exact(floats.of_rank(span.coldest))} to {exact(floats.of_rank(span.hottest))} C"
+  peak = "{ppm(span.outliers.peak_residual)} ppm at offset {log.offset(span.outliers.peak_index)}"
+  "{ends}, {span.outliers.count.with_noun("sample", "samples")}, peak {peak}"
+}
+
 fn exact(x: F16) -> Text {
   var out = ""
   floats.add_exact(edit out, x, 0)
@@ -70,7 +95,7 @@ fn rounded(x: F64, places: u8) -> Text {
   x.round_to(places).to_fixed(places)
 }
 
-pub fn add_row(edit out: Text, log: CounterLog, fit: Fit?, index: Size) {
+pub fn add_row(edit out: Text, log: CounterLog, analysis: Analysis?, index: Size) {
   require index < log.size()
 
   offset = log.offset(index)
@@ -80,14 +105,25 @@ pub fn add_row(edit out: Text, log: CounterLog, fit: Fit?, index: Size) {
   add_float(edit out, record.temperature)
   add_float(edit out, record.deviation)
   out.add(record.flags.hex(4))
-  residual = if fit is some(found) and not log.rejected[index] {
-    ppm(fitting.residual(found.curve, record))
+  if log.rejected[index] {
+    out.add("{no_residual}  rejected\n")
+  } else if analysis is some(found) {
+    add_residual_and_status(edit out, found, record)
   } else {
-    "-"
+    out.add("{no_residual}  kept\n")
   }
+}
 
-  out.add(" {residual.pad_start(residual_width)}  ")
-  out.add(if log.rejected[index] { "rejected\n" } else { "kept\n" })
+fn add_residual_and_status(edit out: Text, analysis: Analysis, sample: Record) {
+  residual = fitting.residual(analysis.fit.curve, sample)
+  out.add(" {ppm(residual).pad_start(residual_width)}  ")
+  if not dips.exceeds(residual, analysis.limits.threshold) {
+    out.add("kept\n")
+  } else if analysis.findings.dip_of(sample) is some(at) {
+    out.add("kept dip {at + 1}\n")
+  } else {
+    out.add("kept over\n")
+  }
 }
 
 // A float that can't be used is shown as its flaw and its bits, so that it can't pass for a number.
