@@ -12,6 +12,9 @@
   up and back down, with a dip on one pass only, shows such samples and may show no dip.
 - **How large and how narrow is a dip?** SPEC.md gives no numbers. The defaults, more than 1 ppm on
   either side of the curve and at most 5 °C wide, are ours.
+- **Should a dip be left out of the fit?** We say no: the fit is plain least squares over every kept
+  sample, so it doesn't depend on the threshold. A dip then shifts the turnovers a little, and a deep
+  one can pull the curve far enough that other spans are reported beside it.
 
 ## Rules that must always hold
 1. A sample is thrown out exactly when one of its two floats has an all-ones exponent or is subnormal.
@@ -21,3 +24,12 @@
 5. A flagged dip covers only kept samples whose residual exceeds the threshold.
 6. No narrow span of such samples goes unflagged.
 7. The curve is the least-squares cubic through the kept samples, and nothing else moves it.
+
+## Other rules that a user would notice
+- A span ends where the residual changes sign, so an S-shaped dip is flagged as two. A temperature
+  with samples past the threshold on both sides takes the side of its largest residual.
+- A single sample can be a dip, of width 0, and so can a narrow span at either end of the sweep.
+- A span's width runs from its coldest sample to its hottest, however far apart the samples are.
+- Both zeros are kept, and are one temperature.
+- A coefficient whose term stays under 1e-11 of the largest deviation is rounding error, and is shown
+  as 0. A turnover that only such an error would make isn't reported.

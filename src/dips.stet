@@ -21,8 +21,8 @@ pub data Outliers {
   peak_residual: F64,
 }
 
-// A longest span of temperatures whose kept samples are all past the threshold. There's a sample at
-// each end.
+// A longest span of temperatures whose kept samples are all past the threshold, and whose peaks are
+// on one side of the curve. There's a sample at each end.
 pub data Span { coldest: Rank, hottest: Rank, outliers: Outliers }
 
 // Both lists are in order of temperature.
@@ -122,7 +122,9 @@ fn measure(log: CounterLog, curve: Cubic, threshold: F64) -> (List<Level>, Size)
   (levels, over_count)
 }
 
-// Joins the temperatures that are over, wherever none that's within lies between them.
+// Joins the temperatures that are over, wherever none that's within lies between them. A span also
+// ends where the residual changes sign: a deep dip pulls the curve away from its neighbors, and
+// would look too wide if they were joined to it.
 fn join(levels: [Level]) -> List<Span> {
   require levels.size == floats.rank_count
   claim every span in result {
@@ -152,7 +154,7 @@ fn join(levels: [Level]) -> List<Span> {
       :unsampled => {}
       :within => is_open = false
       :over(outliers) => {
-        if is_open {
+        if is_open and spans[spans.size - 1].outliers.is_above() == outliers.is_above() {
           edit span = spans[spans.size - 1]
           span.hottest = rank
           span.outliers = span.outliers.plus(outliers)
@@ -166,6 +168,8 @@ fn join(levels: [Level]) -> List<Span> {
 
   spans
 }
+
+fn Outliers.is_above(self) -> Bool { @peak_residual > 0.0 }
 
 fn Outliers.plus(self, other: Outliers) -> Outliers {
   farther = if other.peak_residual.abs() > @peak_residual.abs() { other } else { self }

@@ -26,7 +26,7 @@ test "a residual that only equals the threshold is in no dip" {
 }
 
 test "a span of just the greatest width is a dip, and a wider one is listed apart" {
-  found = findings([(-1.0, 2.0), (1.0, -3.0), (2.0, 0.0), (3.0, 2.0), (5.00390625, 2.0)])
+  found = findings([(-1.0, -2.0), (1.0, -3.0), (2.0, 0.0), (3.0, 2.0), (5.00390625, 2.0)])
   expect plain(found.dips) == [(-1.0, 1.0, 2, -3.0)]
   expect plain(found.too_wide) == [(3.0, 5.00390625, 2, 2.0)]
 }
@@ -42,9 +42,20 @@ test "a sample on the curve splits a dip, wherever it is in the log" {
   expect found.over_count == 3
 }
 
+test "a span ends where the residual changes sign" {
+  found = findings([(0.0, 2.0), (3.0, 2.0), (4.0, -9.0), (5.0, -8.0), (6.0, 2.0)])
+  expect plain(found.dips) == [(4.0, 5.0, 2, -9.0), (6.0, 6.0, 1, 2.0)]
+  expect plain(found.too_wide) == [(0.0, 3.0, 2, 2.0)]
+}
+
 // With so few temperatures, they often tie and neighbor each other.
 type Degrees = Int where -5 <= it <= 5
 type Deviation = Int where -3 <= it <= 3
+
+// The sign of the first of the largest deviations at a temperature.
+fn side_at(kept: [(Degrees, Deviation)], temperature: Int) -> Int {
+  kept.filter(((t, _)) => t == temperature).sorted_by(((_, ppm)) => -ppm.abs())[0].1.sign()
+}
 
 test "the spans are those that trying every pair of ends finds" (
   rows: List<(Degrees, Deviation?)>,
@@ -55,7 +66,10 @@ test "the spans are those that trying every pair of ends finds" (
     for high in low..=5 {
       inside = kept.filter(((t, _)) => low <= t <= high)
       has_ends = inside.any(((t, _)) => t == low) and inside.any(((t, _)) => t == high)
-      if has_ends and inside.all(((_, ppm)) => ppm.abs() > 1) { good.push((low, high)) }
+      sides = Set.of(inside.map(((t, _)) => side_at(kept, t)))
+      if has_ends and sides.size == 1 and inside.all(((_, ppm)) => ppm.abs() > 1) {
+        good.push((low, high))
+      }
     }
   }
 

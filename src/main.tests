@@ -119,6 +119,18 @@ test "dips are flagged, and their samples are marked" with scenarios {
   })
 }
 
+test "a dip that's deep enough to pull the curve off its neighbors is still flagged"
+    with scenarios {
+  depth = each(20.0, 100.0, -5000.0)
+  rows = List.filled_by(126, i => (F64(i - 40), if i - 40 is 50..=52 { -depth } else { 0.0 }))
+  with_log(sample_logs.of_numbers(rows), () => {
+    lines = run_command("log --summary").stdout.lines().map(line => "{line}")
+    expect lines.any(
+      line => line.starts_with("  dip ") and line.contains(": 50 to 52 C, 3 samples")
+    )
+  })
+}
+
 test "the options set how large and how narrow a dip is" with scenarios {
   with_log(sweep_with_dips(), () => {
     report = run_command("log --threshold 3.2 --max-width 1.5").stdout
