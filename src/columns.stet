@@ -5,6 +5,18 @@ pub fn add_spaces(edit out: Text, count: Int) {
   for _ in 0..count { out.push(' ') }
 }
 
+// Appends a residual with four decimal places, and spaces before it to make up the width.
+pub fn add_residual(edit out: Text, ppm: F64, width: Size) {
+  // A least-squares residual is at most 65,504 times the square root of the number of samples.
+  units = (ppm.abs() * 10_000.0).round().to_int(0, 1 << 56) else panic("a residual is in range")
+  is_negative = ppm < 0.0 and units > 0
+  add_spaces(edit out, width - Int(is_negative) - digit_count(units / 10_000) - ".0000".size)
+  if is_negative { out.push('-') }
+  out.add_int(units / 10_000)
+  out.push('.')
+  out.add_padded(units % 10_000, 4)
+}
+
 pub fn digit_count(n: Size) -> Size {
   var count: Size = 1, rest = n
   while rest >= 10 {
@@ -20,4 +32,10 @@ test digit_count {
   9      => 1
   10     => 2
   65_504 => 5
+}
+
+test "residuals are rounded and lined up, and a zero has no sign" {
+  var out = ""
+  for ppm in [-0.00004, -0.00006, 9.99996, -123_456.5] { add_residual(edit out, ppm, 8) }
+  expect out == "  0.0000 -0.0001 10.0000-123456.5000"
 }

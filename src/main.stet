@@ -3,8 +3,11 @@ import cli
 import io
 import ./dips { Limits }
 import ./fitting
+import ./listing { Listing }
 import ./logs { CounterLog }
 import ./report { Analysis }
+
+const rows_per_write = 1024
 
 type Threshold = F64 where it > 0.0 and it.is_finite(), "has to be a number above 0"
 type Width = F64 where it >= 0.0 and it.is_finite(), "has to be a number that isn't negative"
@@ -34,12 +37,15 @@ fn print_report(log: CounterLog, analysis: Analysis?, lists_records: Bool) {
     add(report.summary(log, analysis))
     if not lists_records { return }
 
-    add("\n{report.heading}")
-    var row = ""
-    for index in 0..log.size() {
-      row.clear()
-      report.add_row(edit row, log, analysis, index)
-      add(row)
+    add("\n{listing.heading}")
+    var rows = Listing(), text = ""
+    for first in 0..log.size() by rows_per_write {
+      text.clear()
+      for index in first..min(first + rows_per_write, log.size()) {
+        rows.add_row(edit text, log, analysis, index)
+      }
+
+      add(text)
     }
   })
 }

@@ -1,0 +1,85 @@
+// The table with a line for each record.
+import half { F16 }
+import ./columns
+import ./dips
+import ./fitting
+import ./floats
+import ./logs { CounterLog }
+import ./records { Record }
+import ./report { Analysis }
+
+pub const heading =
+  "  offset  temperature_C        deviation_ppm        flags residual_ppm  status\n"
+
+const offset_width = 8
+const float_width = 21
+const whole_width = 6  // The longest whole part is -65504.
+const residual_width = 13
+const no_residual = "-".pad_start(residual_width)
+
+// Writing out a float's digits is most of a row's work, and a long log repeats the same floats. So
+// this keeps the cell for each bit pattern, which is empty until it's first needed.
+pub type Listing { cells: List<Text> } where cells.size == 1 << 16
+
+pub fn Listing.new() -> Listing { Listing { cells: List.filled(1 << 16, "") } }
+
+pub fn Listing.add_row(
+  edit self,
+  edit out: Text,
+  log: CounterLog,
+  analysis: Analysis?,
+  index: Size,
+) {
+  require index < log.size()
+
+  offset = log.offset(index)
+  record = log.record(index)
+  columns.add_spaces(edit out, offset_width - columns.digit_count(offset))
+  out.add("{offset}  ")
+  @add_float(edit out, record.temperature)
+  @add_float(edit out, record.deviation)
+  for shift in [12, 8, 4, 0] { out.push(hex_digit(record.flags >> shift & 15)) }
+  out.push(' ')
+  if log.rejected[index] {
+    out.add("{no_residual}  rejected\n")
+  } else if analysis is some(found) {
+    add_residual_and_status(edit out, found, record)
+  } else {
+    out.add("{no_residual}  kept\n")
+  }
+}
+
+fn hex_digit(n: u16) -> Ascii {
+  require n < 16
+
+  if n < 10 { '0' + u8(n) } else { 'a' + u8(n - 10) }
+}
+
+fn Listing.add_float(edit self, edit out: Text, x: F16) {
+  if @cells[x.bits()].is_empty() { @cells[x.bits()] = cell(x) }
+  out.add(@cells[x.bits()])
+}
+
+// A float that can't be used is shown as its flaw and its bits, so that it can't pass for a number.
+fn cell(x: F16) -> Text {
+  var out = ""
+  if floats.flaw(x) is some(flaw) {
+    out.add("{flaw.name}:{x.bits().hex(4)}")
+  } else {
+    floats.add_exact(edit out, x, whole_width)
+  }
+
+  out.pad_end(float_width - 1) + " "
+}
+
+fn add_residual_and_status(edit out: Text, analysis: Analysis, sample: Record) {
+  residual = fitting.residual(analysis.fit.curve, sample)
+  columns.add_residual(edit out, residual, residual_width)
+  if not dips.exceeds(residual, analysis.limits.threshold) {
+    out.add("  kept\n")
+  } else if analysis.findings.dip_of(sample) is some(at) {
+    out.add("  kept dip {at + 1}\n")
+  } else {
+    out.add("  kept over\n")
+  }
+}
