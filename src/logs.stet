@@ -33,6 +33,7 @@ pub type CounterLog {
   claim every i in 0..@rejected.size { @rejected[i] == records.must_reject(@bytes, 12 + 6 * i) }
 
 pub fn decode(bytes: [u8]) -> CounterLog {
+  claim never panics
   claim succeeds == (bytes.size >= 12 and bytes[..4] == "FCL1".bytes)
   claim if succeeds { result.bytes == bytes }
 
@@ -59,6 +60,7 @@ pub fn CounterLog.offset(self, index: Size) -> Size {
 
 pub fn CounterLog.record(self, index: Size) -> Record {
   require index < @size()
+  claim never panics
   claim records.is_at(result, @bytes, 12 + 6 * index)
 
   records.read(@bytes, @offset(index))
@@ -67,6 +69,7 @@ pub fn CounterLog.record(self, index: Size) -> Record {
 // Returns none if the record is rejected.
 pub fn CounterLog.kept(self, index: Size) -> Record? {
   require index < @size()
+  claim never panics
   claim (result is none) == records.must_reject(@bytes, 12 + 6 * index)
   claim if result is some(record) { records.is_at(record, @bytes, 12 + 6 * index) }
 
@@ -74,6 +77,7 @@ pub fn CounterLog.kept(self, index: Size) -> Record? {
 }
 
 pub fn CounterLog.tail(self) -> Tail? {
+  claim never panics
   claim (result is none) == ((@bytes.size - 12) % 6 == 0)
 
   // The tail starts where the records end, and has all the other bytes.
