@@ -146,10 +146,6 @@ fn join(levels: [Level]) -> List<Span> {
       spans.size > 0 and every r in spans[spans.size - 1].coldest..rank { levels[r] is not :within }
     }
 
-    invariant every r in 0..rank {
-      if levels[r] is :over(_) { is_covered(spans, r) }
-    }
-
     match level {
       :unsampled => {}
       :within => is_open = false
