@@ -2,6 +2,8 @@
 import server/scenarios { CommandResult, run_command, start_command, write_file }
 import ./sample_logs
 
+const readme_sample: [u8] = embed "../samples/crystal-1042.fcl"
+
 // Runs a test's commands on a machine where the file "log" has these bytes.
 fn with_log(bytes: [u8], scene: fn()) {
   scenarios.run(main, autostart: false, () => {
@@ -168,5 +170,30 @@ test "a reader that goes away ends the tool with 141" with scenarios {
     process = start_command("log")
     process.close_output()
     expect process.wait_for_exit(1m) == 141
+  })
+}
+
+test "the sample in README.md" with scenarios {
+  with_log(readme_sample, () => {
+    expect run_command("log --summary") == CommandResult {
+      stdout: """
+        crystal 1042, nominal 10000000 Hz
+        251 records: 249 kept, 2 rejected
+
+        fit from -40 to 85 C: ppm = a0 + a1 x + a2 x^2 + a3 x^3, with x = T - 25
+          a0 =  2.035581498e-01
+          a1 = -2.730211574e-01
+          a2 = -2.773128020e-04
+          a3 =  1.011487186e-04
+        turnover at -4.10 C: maximum of 5.4211 ppm
+        turnover at 55.92 C: minimum of -5.5133 ppm
+        residuals: rms 0.2961 ppm, largest -3.0665 ppm at offset 1098
+
+        1 activity dip (past 1 ppm, at most 5 C wide)
+          dip 1: 50 to 52 C, 4 samples, peak -3.0665 ppm at offset 1098
+        samples past the threshold: 4 in dips, 0 elsewhere
+
+        """,
+    }
   })
 }
