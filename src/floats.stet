@@ -1,5 +1,7 @@
 // The counter's 16-bit floats. They're IEEE 754 binary16: a sign bit, five bits of exponent and ten
 // bits of fraction.
+part proofs/floats
+
 import half { F16 }
 import ./columns
 
@@ -29,8 +31,29 @@ pub fn flaw(x: F16) -> Flaw? {
   if exponent == 0 and has_fraction { :subnormal } else { none }
 }
 
+pub spec fn is_finite(bits: u16) -> Bool { Int(bits) / 1024 % 32 != 31 }
+
+// The number that a finite pattern names, by the definition in IEEE 754. Nothing here rounds, since
+// an integer of 11 significant bits is divided by a power of two.
+pub spec fn named_number(bits: u16) -> F64 {
+  size = F64(named_steps(bits)) / 16_777_216.0
+  if bits >= 32_768 { -size } else { size }
+}
+
+// How far a finite pattern is from zero, in steps of 2^-24.
+spec fn named_steps(bits: u16) -> Int {
+  exponent = Int(bits) / 1024 % 32
+  fraction = Int(bits) % 1024
+  if exponent == 0 { fraction } else { (1024 + fraction) << (exponent - 1) }
+}
+
 // Returns the same number, with no rounding.
-pub fn value(x: F16) -> F64 { F64(x.to_f32()) }
+pub fn value(x: F16) -> F64 {
+  claim if is_finite(x.bits()) { identical(result, named_number(x.bits())) }
+
+  proof conversion_is_exact(x.bits())
+  F64(x.to_f32())
+}
 
 // A float's place among all of them in order of value. The two zeros share the middle one.
 pub type Rank = Int where 0 <= it < rank_count

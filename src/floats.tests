@@ -1,5 +1,5 @@
 // The number that a finite pattern names, by the definition in IEEE 754.
-fn named_number(bits: Int) -> F64 {
+fn ieee_number(bits: Int) -> F64 {
   exponent = bits / 1024 % 32
   fraction = F64(bits % 1024) / 1024.0
   size = if exponent == 0 { fraction.ldexp(-14) } else { (1.0 + fraction).ldexp(exponent - 15) }
@@ -23,7 +23,7 @@ test "every usable pattern has exactly the value that its bits name" {
   for bits in 0..65_536 {
     x = F16.from_bits(u16(bits))
     if flaw(x) is not none { continue }
-    expect value(x).bits() == named_number(bits).bits()
+    expect value(x).bits() == ieee_number(bits).bits()
     usable += 1
   }
 
@@ -57,6 +57,6 @@ test exact {
 test "every finite pattern is printed with all of its digits" {
   for bits in 0..65_536 {
     if bits / 1024 % 32 == 31 or bits == 0x8000 { continue }
-    expect exact(u16(bits)) == named_number(bits).to_fixed(24).trim_end_chars("0").trim_suffix(".")
+    expect exact(u16(bits)) == ieee_number(bits).to_fixed(24).trim_end_chars("0").trim_suffix(".")
   }
 }

@@ -1,0 +1,26 @@
+// Why a float's value is exact.
+part of floats
+
+spec fn converts_exactly(bits: u16) -> Bool {
+  if is_finite(bits) {
+    identical(F64(F16.from_bits(bits).to_f32()), named_number(bits))
+  }
+}
+
+// A row is the 1,024 patterns that have one sign and exponent.
+spec fn row_converts_exactly(row: Int) -> Bool {
+  every bits in 1024 * row..1024 * row + 1024 { converts_exactly(u16.wrap(bits)) }
+}
+
+// The prover can't follow the conversion of an unknown pattern, so it works out each one. All 64
+// rows are more than it takes in one step.
+proof fn conversion_is_exact(bits: u16) {
+  claim converts_exactly(bits)
+
+  prove every row in 0..16 { row_converts_exactly(row) }
+  prove every row in 16..32 { row_converts_exactly(row) }
+  prove every row in 32..48 { row_converts_exactly(row) }
+  prove every row in 48..64 { row_converts_exactly(row) }
+  prove row_converts_exactly(Int(bits) / 1024)
+  prove converts_exactly(u16.wrap(Int(bits)))
+}
