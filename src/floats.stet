@@ -65,10 +65,32 @@ pub fn rank(x: F16) -> Rank {
   if x.bits() >= 0x8000 { zero_rank - magnitude } else { zero_rank + magnitude }
 }
 
+// Comparing two ranks is the same as comparing the numbers.
+pub proof fn ranks_are_in_order(a: F16, b: F16) {
+  require is_finite(a.bits()), is_finite(b.bits())
+  claim (rank(a) < rank(b)) == (named_number(a.bits()) < named_number(b.bits()))
+  claim (rank(a) <= rank(b)) == (named_number(a.bits()) <= named_number(b.bits()))
+  claim (rank(a) == rank(b)) == (named_number(a.bits()) == named_number(b.bits()))
+
+  steps_are_in_order(a.bits(), b.bits())
+  steps_are_in_order(b.bits(), a.bits())
+  sizes_are_in_order(named_steps(a.bits()), named_steps(b.bits()))
+  sizes_are_in_order(named_steps(b.bits()), named_steps(a.bits()))
+}
+
 pub fn of_rank(place: Rank) -> F16 {
   claim rank(result) == place
 
   F16.from_bits(u16(if place < zero_rank { 0x8000 + zero_rank - place } else { place - zero_rank }))
+}
+
+// A span's ends are kept as ranks, and turned back into floats for the report.
+pub proof fn rank_keeps_the_number(x: F16) {
+  require is_finite(x.bits())
+  claim is_finite(of_rank(rank(x)).bits())
+  claim named_number(of_rank(rank(x)).bits()) == named_number(x.bits())
+
+  ranks_are_in_order(of_rank(rank(x)), x)
 }
 
 // Appends every digit of a finite number. The shortest digits that identify it would be a slightly

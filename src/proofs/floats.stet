@@ -1,4 +1,4 @@
-// Why a float's value is exact.
+// Why a float's value is exact, and why ranks are in the order of the values.
 part of floats
 
 spec fn converts_exactly(bits: u16) -> Bool {
@@ -23,4 +23,17 @@ proof fn conversion_is_exact(bits: u16) {
   prove every row in 48..64 { row_converts_exactly(row) }
   prove row_converts_exactly(Int(bits) / 1024)
   prove converts_exactly(u16.wrap(Int(bits)))
+}
+
+proof fn steps_are_in_order(a: u16, b: u16) {
+  claim 0 <= named_steps(a) < 1 << 41
+  claim (named_steps(a) == 0) == (a & 0x7fff == 0)
+  claim if a & 0x7fff == b & 0x7fff { named_steps(a) == named_steps(b) }
+  claim if a & 0x7fff < b & 0x7fff { named_steps(a) < named_steps(b) }
+}
+
+proof fn sizes_are_in_order(a: Int, b: Int) {
+  require 0 <= a < 1 << 41, 0 <= b < 1 << 41
+  claim if a == 0 { F64(a) / 16_777_216.0 == 0.0 } else { F64(a) / 16_777_216.0 > 0.0 }
+  claim if a < b { F64(a) / 16_777_216.0 < F64(b) / 16_777_216.0 }
 }
