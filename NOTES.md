@@ -12,6 +12,10 @@
   up and back down, with a dip on one pass only, shows such samples and may show no dip.
 - **How large and how narrow is a dip?** SPEC.md gives no numbers. The defaults, more than 1 ppm on
   either side of the curve and at most 5 °C wide, are ours.
+- **What if a residual is too close to the threshold to tell?** The fit is made in floats, so one
+  that's exactly the threshold can come out a little past it. SPEC.md forbids flagging that, so we
+  take a residual as past only if it's past by more than the fit's own error. One that's past by
+  less than 1e-10 of the log's largest deviation may therefore count as within.
 - **Should a dip be left out of the fit?** We say no: the fit is plain least squares over every kept
   sample, so it doesn't depend on the threshold. A dip then shifts the turnovers a little, and a deep
   one can pull the curve far enough that other spans are reported beside it.
@@ -22,7 +26,7 @@
 3. Record i is read from, and reported at, the header's size plus six times i.
 4. A truncated tail is reported, and never decoded.
 5. A flagged dip covers only kept samples whose residual exceeds the threshold.
-6. No narrow span of such samples goes unflagged.
+6. No narrow span of such samples goes unflagged, unless it's too close to the threshold to tell.
 7. The curve is the least-squares cubic through the kept samples, and nothing else moves it.
 
 ## Other rules that a user would notice

@@ -23,6 +23,7 @@ pub type Cubic {
   weights: Terms,
   noise: F64,  // Deviations that are closer than this can't be told apart.
 }
+  claim not (@noise < 0.0)
 
 // Returns none for fewer than four points, which many cubics fit equally well. The points have to
 // be at different temperatures.
@@ -65,6 +66,14 @@ pub fn fit(points: [Point]) -> Cubic? {
 }
 
 pub fn Cubic.at(self, temperature: F64) -> F64 { newton_terms(@knots, temperature).dot(@weights) }
+
+// How far `at` may be from the exact least-squares curve, at a sampled temperature. Rounding can
+// move it by the noise, and so can each of the four terms if `fit` left it out.
+pub fn Cubic.max_error(self) -> F64 {
+  claim not (result < 0.0)
+
+  5.0 * @noise
+}
 
 // Returns the coefficients of the powers of (temperature - center). One whose term is only rounding
 // error all through the sweep is returned as 0.

@@ -32,7 +32,13 @@ pub data Findings {
   over_count: Size,  // All the samples that are past the threshold, in a span or not.
 }
 
-pub fn exceeds(residual: F64, threshold: F64) -> Bool { residual.abs() > threshold }
+// A residual that's exactly the threshold can be worked out as a little more, so it has to be past
+// by more than the curve's own error.
+pub fn exceeds(curve: Cubic, residual: F64, threshold: F64) -> Bool {
+  claim if result { residual.abs() > threshold }
+
+  residual.abs() > threshold + curve.max_error()
+}
 
 pub fn find(log: CounterLog, curve: Cubic, limits: Limits) -> Findings {
   // Every kept sample at a temperature inside a dip is past the threshold.
@@ -66,7 +72,7 @@ pub fn find(log: CounterLog, curve: Cubic, limits: Limits) -> Findings {
 spec fn is_all_past(log: CounterLog, curve: Cubic, threshold: F64, rank: Int) -> Bool {
   every i in 0..log.size() {
     if log.kept(i) is some(sample) and floats.rank(sample.temperature) == rank {
-      fitting.residual(curve, sample).abs() > threshold
+      fitting.residual(curve, sample).abs() > threshold + curve.max_error()
     }
   }
 }
@@ -105,7 +111,7 @@ fn measure(log: CounterLog, curve: Cubic, threshold: F64) -> (List<Level>, Size)
     sample = log.kept(index) else continue
     residual = fitting.residual(curve, sample)
     rank = floats.rank(sample.temperature)
-    if not exceeds(residual, threshold) {
+    if not exceeds(curve, residual, threshold) {
       levels[rank] = :within
       continue
     }

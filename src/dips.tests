@@ -85,3 +85,71 @@ test "the spans are those that trying every pair of ends finds" (
   expect plain(found.dips) == dips and plain(found.too_wide) == too_wide
   expect found.over_count == kept.count(((_, ppm)) => ppm.abs() > 1)
 }
+
+// The curve is the one that's fitted to the rows.
+fn fitted_findings(rows: [(F64, F64)], threshold: F64) -> Findings {
+  bytes = sample_logs.of_numbers(rows)
+  log = logs.decode(bytes)
+  fit = fitting.fit(log) else panic("there are enough temperatures")
+  find(log, fit.curve, Limits { threshold, max_width: 2.0 })
+}
+
+type Coefficient = Int where -5 <= it <= 5
+
+// Five evenly spaced samples that are off a cubic by 0.25, -1, 1.5, -1 and 0.25 ppm. No cubic has
+// any part in that pattern, so those are their exact least-squares residuals.
+fn around_cubic(middle: Int, a: [Coefficient; 4]) -> List<(F64, F64)> {
+  List.filled_by(5, i => {
+    x = i - 2
+    on_curve = a[0] + a[1] * x + a[2] * x * x + a[3] * x * x * x
+    (F64(middle + x), F64(on_curve) + [0.25, -1.0, 1.5, -1.0, 0.25][i])
+  })
+}
+
+fn dip_temperatures(found: Findings) -> List<F64> { plain(found.dips).map(span => span.0) }
+
+test "rounding in the fit doesn't push a residual of just the threshold past it" {
+  expect dip_temperatures(fitted_findings(around_cubic(-32, [3, -3, 4, 1]), 1.0)) == [-32.0]
+}
+
+test "on any cubic, a dip starts just past the threshold" (middle: i8, a: [Coefficient; 4]) {
+  t = F64(middle)
+  cases: List<(F64, List<F64>)> = [
+    (1.5, []),
+    (1.5 - 1e-8, [t]),
+    (1.0, [t]),
+    (1.0 - 1e-8, [t - 1.0, t, t + 1.0]),
+    (0.25, [t - 1.0, t, t + 1.0]),
+    (0.25 - 1e-8, [t - 2.0, t - 1.0, t, t + 1.0, t + 2.0]),
+  ]
+
+  for (threshold, expected) in cases {
+    found = fitted_findings(around_cubic(middle, a), threshold)
+    expect dip_temperatures(found) == expected and found.over_count == expected.size
+  }
+}
+
+type Gap = Int where 1 <= it <= 500
+
+// With only four temperatures, the curve goes through the middle of each one's pair of samples.
+test "at uneven temperatures, a dip starts just past the threshold" (points: [(Gap, i8); 4]) {
+  var rows = List<(F64, F64)>(), t = -40.0
+  for (gap, mean) in points {
+    t += F64(gap)
+    rows.extend([(t, F64(mean) - 0.5), (t, F64(mean) + 0.5)])
+  }
+
+  expect fitted_findings(rows, 0.5).over_count == 0
+  expect fitted_findings(rows, 0.5 - 2e-8).over_count == 8
+}
+
+test "a curve that meets every sample has no dip, however small the threshold" {
+  rows = each(
+    [(-40.0, 0.3), (1.5, 7.0), (22.0, -0.1), (85.0, 11.0)],
+    // Here the fit leaves out a term that's tiny beside the first deviation.
+    [(-65_408.0, -65_280.0), (-25.0, 0.0), (-6.12e-5, 6.104e-5), (-6.11e-5, 6.115e-5)],
+  )
+
+  found = fitted_findings(rows, 1e-30)
+  expect found.dips.is_empty() and found.over_count == 0
+}

@@ -75,7 +75,7 @@ fn cell(x: F16) -> Text {
 fn add_residual_and_status(edit out: Text, analysis: Analysis, sample: Record) {
   residual = fitting.residual(analysis.fit.curve, sample)
   columns.add_residual(edit out, residual, residual_width)
-  if not dips.exceeds(residual, analysis.limits.threshold) {
+  if not dips.exceeds(analysis.fit.curve, residual, analysis.limits.threshold) {
     out.add("  kept\n")
   } else if analysis.findings.dip_of(sample) is some(at) {
     out.add("  kept dip {at + 1}\n")

@@ -133,6 +133,16 @@ test "a dip that's deep enough to pull the curve off its neighbors is still flag
   })
 }
 
+test "a sample that's just the threshold from a bent curve isn't marked" with scenarios {
+  // The exact residuals are 0.25, -1, 1.5, -1 and 0.25 ppm.
+  rows = [(-34.0, 19.25), (-33.0, 9.0), (-32.0, 4.5), (-31.0, 3.0), (-30.0, 19.25)]
+  with_log(sample_logs.of_numbers(rows), () => {
+    report = run_command("log").stdout
+    expect report.contains("samples past the threshold: 1 in dips, 0 elsewhere\n")
+    expect marked(report) == ["24 kept dip 1"]
+  })
+}
+
 test "the options set how large and how narrow a dip is" with scenarios {
   with_log(sweep_with_dips(), () => {
     report = run_command("log --threshold 3.2 --max-width 1.5").stdout

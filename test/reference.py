@@ -1,5 +1,6 @@
 #!/usr/bin/env python3
 """Checks the built program against Python's own half floats and a fit in exact fractions."""
+import math
 import os
 import random
 import re
@@ -22,10 +23,11 @@ def pattern(x):
     return struct.unpack("<H", struct.pack("<e", x))[0]
 
 
-def decode(records):
+def decode(records, *options):
     """Runs the program, checks each row against its record, and returns the summary and kept rows."""
     log = HEADER + b"".join(struct.pack("<HHH", *record) for record in records)
-    run = subprocess.run([os.environ["PROGRAM"], "-"], input=log, capture_output=True, check=True)
+    command = [os.environ["PROGRAM"], "-", *options]
+    run = subprocess.run(command, input=log, capture_output=True, check=True)
     summary, table = run.stdout.decode().split("status\n")
     rows = [line.split() for line in table.splitlines()]
     assert len(rows) == len(records)
@@ -98,6 +100,31 @@ def sweep(rng):
     return records
 
 
+def check_edges(records):
+    """Puts the threshold on each exact residual in turn, and then just under it."""
+    _, kept = decode(records)
+    a = exact_fit(kept)
+    margin = max(abs(ppm) for _, ppm, *_ in kept) / 10**10
+    for i, (t, ppm, *_) in enumerate(kept):
+        size = abs(ppm - sum(a[k] * (t - 25) ** k for k in range(4)))
+        at_edge = float(size) if float(size) >= size > 0 else math.nextafter(float(size), math.inf)
+        assert not decode(records, "-t", repr(at_edge))[1][i][3], (records, i)
+        if size > 2 * margin > 0:
+            assert decode(records, "-t", repr(float(size - margin)))[1][i][3], (records, i)
+
+
+def odd_records(rng):
+    """A few usable records that crowd together, or lie at the ends of the floats' range."""
+    def usable():
+        low, high = rng.choice([(0x400, 0x7BFF), (0x400, 0x404), (0x7BF8, 0x7BFF), (0x4E40, 0x4E44)])
+        return rng.choice([0, 0x8000]) | rng.randint(low, high)
+
+    while True:
+        records = [(usable(), usable(), 0) for _ in range(rng.randint(4, 8))]
+        if len({temperature for _, temperature, _ in records}) >= 4:
+            return records
+
+
 # Every pattern, as a deviation and as a temperature.
 decode([(bits, 0x4E40, bits) for bits in range(65536)] + [(0, bits, 0) for bits in range(65536)])
 
@@ -107,3 +134,7 @@ for _ in range(8):
 
 # A wild temperature is a normal float, so it's kept, and the fit has to stay accurate beside it.
 assert check_sweep(sweep(rng) + [(pattern(1), pattern(65504), 0)]) >= 1
+
+for _ in range(60):
+    check_edges(odd_records(rng))
+check_edges(sweep(rng)[::16])
