@@ -3,6 +3,8 @@
 // The search goes by temperature and not by position in the log, since an oven's readings repeat
 // and jitter. A run of neighboring records could span the temperature of a sample that's on the
 // curve.
+part dip_rules, proofs/dips
+
 import ./cubic { Cubic }
 import ./fitting
 import ./floats { Rank }
@@ -41,44 +43,43 @@ pub fn exceeds(curve: Cubic, residual: F64, threshold: F64) -> Bool {
 }
 
 pub fn find(log: CounterLog, curve: Cubic, limits: Limits) -> Findings {
-  // Every kept sample at a temperature inside a dip is past the threshold.
-  claim every dip in result.dips {
-    every rank in dip.coldest..dip.hottest + 1 { is_all_past(log, curve, limits.threshold, rank) }
-  }
+  // A dip covers only kept samples whose residual exceeds the threshold. This is SPEC.md's rule,
+  // with the temperatures as numbers and not ranks.
+  claim every dip in result.dips { covers_only_excess(dip, log, curve, limits.threshold) }
+
+  // Each span of either kind has a kept sample at both ends, and only samples past the threshold.
+  claim every span in result.dips { is_sound(span, log, curve, limits.threshold) }
+  claim every span in result.too_wide { is_sound(span, log, curve, limits.threshold) }
 
   // Wherever there are kept samples and all are past it, the engineer is told.
   claim every i in 0..log.size() {
-    if log.kept(i) is some(sample)
-        and is_all_past(log, curve, limits.threshold, floats.rank(sample.temperature)) {
-      is_covered(result.dips, floats.rank(sample.temperature))
-        or is_covered(result.too_wide, floats.rank(sample.temperature))
+    if rank_at(log, i) >= 0 and is_all_past(log, curve, limits.threshold, rank_at(log, i)) {
+      is_covered(result.dips, rank_at(log, i)) or is_covered(result.too_wide, rank_at(log, i))
     }
   }
 
   // A span is a dip exactly when it's narrow.
-  claim every span in result.dips { span.width() <= limits.max_width }
-  claim every span in result.too_wide { not (span.width() <= limits.max_width) }
+  claim every span in result.dips { is_narrow(span, limits.max_width) }
+  claim every span in result.too_wide { not is_narrow(span, limits.max_width) }
 
   (levels, over_count) = measure(log, curve, limits.threshold)
   spans = join(levels)
+  prove every span in spans { is_sound(span, log, curve, limits.threshold) } by {
+    joined_is_sound(span, levels, log, curve, limits.threshold)
+  }
+
+  prove every span in spans {
+    covers_only_excess(span, log, curve, limits.threshold)
+      and is_narrow(span, limits.max_width) == (span.width() <= limits.max_width)
+  } by {
+    sound_in_degrees(span, log, curve, limits)
+  }
+
   Findings {
     dips: spans.filter(span => span.width() <= limits.max_width),
     too_wide: spans.filter(span => not (span.width() <= limits.max_width)),
     over_count,
   }
-}
-
-// Whether each kept sample at one temperature is farther from the curve than the threshold.
-spec fn is_all_past(log: CounterLog, curve: Cubic, threshold: F64, rank: Int) -> Bool {
-  every i in 0..log.size() {
-    if log.kept(i) is some(sample) and floats.rank(sample.temperature) == rank {
-      fitting.residual(curve, sample).abs() > threshold + curve.max_error()
-    }
-  }
-}
-
-spec fn is_covered(spans: [Span], rank: Int) -> Bool {
-  any span in spans { span.coldest <= rank <= span.hottest }
 }
 
 pub fn Span.width(self) -> F64 {
@@ -98,16 +99,13 @@ type Level = unsampled | within | over(Outliers)
 // Returns the level at each rank of temperature, and how many samples are past the threshold.
 fn measure(log: CounterLog, curve: Cubic, threshold: F64) -> (List<Level>, Size) {
   claim result.0.size == floats.rank_count
-  claim every rank in 0..floats.rank_count {
-    (result.0[rank] is not :within) == is_all_past(log, curve, threshold, rank)
-  }
-
-  claim every i in 0..log.size() {
-    if log.kept(i) is some(sample) { result.0[floats.rank(sample.temperature)] is not :unsampled }
-  }
+  claim every rank, level in result.0 { shows(level, log, curve, threshold, rank, log.size()) }
 
   var levels = List.filled(floats.rank_count, Level.unsampled), over_count: Size = 0
   for index in 0..log.size() {
+    invariant every r, level in levels { shows(level, log, curve, threshold, r, index) }
+
+    proof record_at(log, curve, index)
     sample = log.kept(index) else continue
     residual = fitting.residual(curve, sample)
     rank = floats.rank(sample.temperature)
@@ -133,21 +131,14 @@ fn measure(log: CounterLog, curve: Cubic, threshold: F64) -> (List<Level>, Size)
 // would look too wide if they were joined to it.
 fn join(levels: [Level]) -> List<Span> {
   require levels.size == floats.rank_count
-  claim every span in result {
-    every rank in span.coldest..span.hottest + 1 { levels[rank] is not :within }
-  }
-
+  claim every span in result { is_joined(span, levels) }
   claim every rank, level in levels {
     if level is :over(_) { is_covered(result, rank) }
   }
 
   var spans = List<Span>(), is_open = false
   for rank, level in levels {
-    invariant every span in spans {
-      span.coldest <= span.hottest < rank
-        and every r in span.coldest..span.hottest + 1 { levels[r] is not :within }
-    }
-
+    invariant every span in spans { span.hottest < rank and is_joined(span, levels) }
     invariant if is_open {
       spans.size > 0 and every r in spans[spans.size - 1].coldest..rank { levels[r] is not :within }
     }

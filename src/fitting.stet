@@ -17,7 +17,17 @@ pub data Outlier { offset: Size, residual: F64 }
 
 // The measured deviation less the fitted one, in ppm.
 pub fn residual(curve: Cubic, sample: Record) -> F64 {
+  claim if records.is_finite(sample) { identical(result, named_residual(curve, sample)) }
+
   floats.value(sample.deviation) - curve.at(floats.value(sample.temperature))
+}
+
+// The residual for claims, which is worked out from the numbers that the sample's bits name.
+pub spec fn named_residual(curve: Cubic, sample: Record) -> F64 {
+  opaque
+
+  measured = floats.named_number(sample.deviation.bits())
+  measured - curve.at(floats.named_number(sample.temperature.bits()))
 }
 
 // Returns none unless there are kept samples at four or more temperatures.

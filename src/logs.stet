@@ -72,6 +72,7 @@ pub fn CounterLog.kept(self, index: Size) -> Record? {
   claim never panics
   claim (result is none) == records.must_reject(@bytes, 12 + 6 * index)
   claim if result is some(record) { records.is_at(record, @bytes, 12 + 6 * index) }
+  claim if result is some(record) { records.is_finite(record) }
 
   if @rejected[index] { none } else { @record(index) }
 }

@@ -33,6 +33,10 @@ pub spec fn must_reject(bytes: [u8], at: Int) -> Bool {
       or floats.is_all_ones_or_subnormal(bytes.load_le16(at + 2)))
 }
 
+pub spec fn is_finite(record: Record) -> Bool {
+  floats.is_finite(record.deviation.bits()) and floats.is_finite(record.temperature.bits())
+}
+
 fn is_rejected(record: Record) -> Bool {
   floats.flaw(record.deviation) is not none or floats.flaw(record.temperature) is not none
 }

@@ -1,0 +1,78 @@
+// The terms that the claims about dips use. They go by the log's records, and share no code with
+// the search except `floats.rank` and `floats.of_rank`, which have their own claims, and the curve.
+part of dips
+
+// The rank of record i's temperature, or -1 if there's no such kept sample.
+spec fn rank_at(log: CounterLog, i: Int) -> Int {
+  opaque
+
+  if 0 <= i < log.size() and log.kept(i) is some(sample) {
+    floats.rank(sample.temperature)
+  } else {
+    -1
+  }
+}
+
+// Record i's residual, or 0 if there's no such kept sample.
+spec fn residual_at(log: CounterLog, curve: Cubic, i: Int) -> F64 {
+  opaque
+
+  if 0 <= i < log.size() and log.kept(i) is some(sample) {
+    fitting.named_residual(curve, sample)
+  } else {
+    0.0
+  }
+}
+
+// Whether a residual is past the threshold by more than the curve's own error.
+spec fn is_past(residual: F64, curve: Cubic, threshold: F64) -> Bool {
+  residual.abs() > threshold + curve.max_error()
+}
+
+// Whether each kept sample at one temperature is past the threshold.
+spec fn is_all_past(log: CounterLog, curve: Cubic, threshold: F64, rank: Int) -> Bool {
+  every i in 0..log.size() {
+    if rank_at(log, i) == rank { is_past(residual_at(log, curve, i), curve, threshold) }
+  }
+}
+
+spec fn is_sampled(log: CounterLog, rank: Int) -> Bool {
+  any i in 0..log.size() { rank_at(log, i) == rank }
+}
+
+spec fn is_inside(span: Span, rank: Int) -> Bool { span.coldest <= rank <= span.hottest }
+
+spec fn is_covered(spans: [Span], rank: Int) -> Bool {
+  any span in spans { is_inside(span, rank) }
+}
+
+spec fn is_sound(span: Span, log: CounterLog, curve: Cubic, threshold: F64) -> Bool {
+  span.coldest <= span.hottest
+    and is_sampled(log, span.coldest)
+    and is_sampled(log, span.hottest)
+    and every i in 0..log.size() {
+      if is_inside(span, rank_at(log, i)) { is_past(residual_at(log, curve, i), curve, threshold) }
+    }
+}
+
+// The temperature that the report prints for a rank.
+spec fn degrees(rank: Rank) -> F64 { floats.named_number(floats.of_rank(rank).bits()) }
+
+spec fn is_narrow(span: Span, max_width: F64) -> Bool {
+  opaque
+
+  degrees(span.hottest) - degrees(span.coldest) <= max_width
+}
+
+spec fn covers_only_excess(span: Span, log: CounterLog, curve: Cubic, threshold: F64) -> Bool {
+  opaque
+
+  every i in 0..log.size() {
+    if log.kept(i) is some(sample)
+        and degrees(span.coldest)
+          <= floats.named_number(sample.temperature.bits())
+          <= degrees(span.hottest) {
+      fitting.named_residual(curve, sample).abs() > threshold
+    }
+  }
+}
