@@ -25,7 +25,7 @@ spec fn residual_at(log: CounterLog, curve: Cubic, i: Int) -> F64 {
 }
 
 // Whether a residual is past the threshold by more than the curve's own error.
-spec fn is_past(residual: F64, curve: Cubic, threshold: F64) -> Bool {
+pub spec fn is_past(residual: F64, curve: Cubic, threshold: F64) -> Bool {
   residual.abs() > threshold + curve.max_error()
 }
 
@@ -40,10 +40,17 @@ spec fn is_sampled(log: CounterLog, rank: Int) -> Bool {
   any i in 0..log.size() { rank_at(log, i) == rank }
 }
 
-spec fn is_inside(span: Span, rank: Int) -> Bool { span.coldest <= rank <= span.hottest }
+pub spec fn is_inside(span: Span, rank: Int) -> Bool { span.coldest <= rank <= span.hottest }
 
 spec fn is_covered(spans: [Span], rank: Int) -> Bool {
   any span in spans { is_inside(span, rank) }
+}
+
+// Whether the spans go from cold to hot, and no two overlap.
+spec fn is_in_order(spans: [Span]) -> Bool {
+  every j, span in spans {
+    span.coldest <= span.hottest and every i in 0..j { spans[i].hottest < span.coldest }
+  }
 }
 
 spec fn is_sound(span: Span, log: CounterLog, curve: Cubic, threshold: F64) -> Bool {

@@ -27,12 +27,12 @@ pub data Outliers {
 // on one side of the curve. There's a sample at each end.
 pub data Span { coldest: Rank, hottest: Rank, outliers: Outliers }
 
-// Both lists are in order of temperature.
-pub data Findings {
-  dips: List<Span>,
-  too_wide: List<Span>,
-  over_count: Size,  // All the samples that are past the threshold, in a span or not.
+pub type Findings {
+  pub readonly dips: List<Span>,
+  pub readonly too_wide: List<Span>,
+  pub readonly over_count: Size,  // All the samples that are past the threshold, in a span or not.
 }
+  claim is_in_order(@dips) and is_in_order(@too_wide)
 
 // A residual that's exactly the threshold can be worked out as a little more, so it has to be past
 // by more than the curve's own error.
@@ -88,6 +88,8 @@ pub fn Span.width(self) -> F64 {
 
 // Returns the position in `dips` of the one that covers a kept sample.
 pub fn Findings.dip_of(self, sample: Record) -> Size? {
+  claim result == @dips.find_where(dip => is_inside(dip, floats.rank(sample.temperature)))
+
   rank = floats.rank(sample.temperature)
   at = @dips.partition_point(dip => dip.hottest < rank)
   if (try @dips.get(at)).coldest <= rank { at } else { none }
@@ -131,6 +133,7 @@ fn measure(log: CounterLog, curve: Cubic, threshold: F64) -> (List<Level>, Size)
 // would look too wide if they were joined to it.
 fn join(levels: [Level]) -> List<Span> {
   require levels.size == floats.rank_count
+  claim is_in_order(result)
   claim every span in result { is_joined(span, levels) }
   claim every rank, level in levels {
     if level is :over(_) { is_covered(result, rank) }
@@ -138,6 +141,7 @@ fn join(levels: [Level]) -> List<Span> {
 
   var spans = List<Span>(), is_open = false
   for rank, level in levels {
+    invariant is_in_order(spans)
     invariant every span in spans { span.hottest < rank and is_joined(span, levels) }
     invariant if is_open {
       spans.size > 0 and every r in spans[spans.size - 1].coldest..rank { levels[r] is not :within }

@@ -31,6 +31,7 @@ pub fn Listing.add_row(
   index: Size,
 ) {
   require index < log.size()
+  claim out.bytes.ends_with(status(log, analysis, index))
 
   offset = log.offset(index)
   record = log.record(index)
@@ -47,6 +48,27 @@ pub fn Listing.add_row(
   } else {
     out.add("{no_residual}  kept\n")
   }
+}
+
+// What a reader sees at the end of a record's row.
+spec fn status(log: CounterLog, analysis: Analysis?, index: Size) -> [u8] {
+  require index < log.size()
+
+  sample = log.kept(index) else return "  rejected\n".bytes
+  found = analysis else return "  kept\n".bytes
+  fitted_status(found, sample)
+}
+
+spec fn fitted_status(analysis: Analysis, sample: Record) -> [u8] {
+  residual = fitting.named_residual(analysis.fit.curve, sample)
+  if not dips.is_past(residual, analysis.fit.curve, analysis.limits.threshold) {
+    return "  kept\n".bytes
+  }
+
+  rank = floats.rank(sample.temperature)
+  at = analysis.findings.dips.find_where(dip => dips.is_inside(dip, rank))
+    else return "  kept over\n".bytes
+  "  kept dip ".bytes + signed_decimal(at + 1) + "\n".bytes
 }
 
 fn hex_digit(n: u16) -> Ascii {
@@ -73,6 +95,8 @@ fn cell(x: F16) -> Text {
 }
 
 fn add_residual_and_status(edit out: Text, analysis: Analysis, sample: Record) {
+  claim if records.is_finite(sample) { out.bytes.ends_with(fitted_status(analysis, sample)) }
+
   residual = fitting.residual(analysis.fit.curve, sample)
   columns.add_residual(edit out, residual, residual_width)
   if not dips.exceeds(analysis.fit.curve, residual, analysis.limits.threshold) {
