@@ -62,6 +62,71 @@ spec fn is_sound(span: Span, log: CounterLog, curve: Cubic, threshold: F64) -> B
     }
 }
 
+spec fn is_on_side(span: Span, residual: F64) -> Bool {
+  (residual > 0.0) == (span.outliers.peak_residual > 0.0)
+}
+
+// Whether no other sample at record i's temperature is farther from the curve.
+spec fn is_farthest(log: CounterLog, curve: Cubic, i: Int) -> Bool {
+  every j in 0..log.size() {
+    if rank_at(log, j) == rank_at(log, i) {
+      residual_at(log, curve, j).abs() <= residual_at(log, curve, i).abs()
+    }
+  }
+}
+
+// Whether a farthest sample at one temperature is on the same side of the curve as a span's peak.
+spec fn takes_side(span: Span, log: CounterLog, curve: Cubic, rank: Int) -> Bool {
+  any i in 0..log.size() {
+    rank_at(log, i) == rank
+      and is_farthest(log, curve, i)
+      and is_on_side(span, residual_at(log, curve, i))
+  }
+}
+
+spec fn has_its_peak(span: Span, log: CounterLog, curve: Cubic) -> Bool {
+  opaque
+
+  peak = span.outliers
+  is_inside(span, rank_at(log, peak.peak_index))
+    and identical(peak.peak_residual, residual_at(log, curve, peak.peak_index))
+    and every i in 0..log.size() {
+      if is_inside(span, rank_at(log, i)) {
+        residual_at(log, curve, i).abs() <= peak.peak_residual.abs()
+          and takes_side(span, log, curve, rank_at(log, i))
+      }
+    }
+}
+
+// Whether a sample between two spans is within the threshold, or turns to the curve's other side.
+spec fn is_parted(a: Span, b: Span, log: CounterLog, curve: Cubic, threshold: F64) -> Bool {
+  opaque
+
+  any i in 0..log.size() {
+    residual = residual_at(log, curve, i)
+    a.hottest < rank_at(log, i) < b.coldest
+      and (not is_past(residual, curve, threshold)
+        or (is_farthest(log, curve, i) and not is_on_side(a, residual)))
+  }
+}
+
+// Whether something parts each span from each hotter one that's on the same side of the curve.
+spec fn are_apart(
+  colder: [Span],
+  hotter: [Span],
+  log: CounterLog,
+  curve: Cubic,
+  threshold: F64,
+) -> Bool {
+  every a in colder {
+    every b in hotter {
+      if a.hottest < b.coldest and is_on_side(a, b.outliers.peak_residual) {
+        is_parted(a, b, log, curve, threshold)
+      }
+    }
+  }
+}
+
 // The temperature that the report prints for a rank.
 spec fn degrees(rank: Rank) -> F64 { floats.named_number(floats.of_rank(rank).bits()) }
 

@@ -58,6 +58,16 @@ pub fn find(log: CounterLog, curve: Cubic, limits: Limits) -> Findings {
     }
   }
 
+  // A span's peak is its sample that's farthest from the curve, and it stays on that side.
+  claim every span in result.dips { has_its_peak(span, log, curve) }
+  claim every span in result.too_wide { has_its_peak(span, log, curve) }
+
+  // No span stops short, so a wide one can't be cut up into dips.
+  claim are_apart(result.dips, result.dips, log, curve, limits.threshold)
+  claim are_apart(result.dips, result.too_wide, log, curve, limits.threshold)
+  claim are_apart(result.too_wide, result.dips, log, curve, limits.threshold)
+  claim are_apart(result.too_wide, result.too_wide, log, curve, limits.threshold)
+
   // A span is a dip exactly when it's narrow.
   claim every span in result.dips { is_narrow(span, limits.max_width) }
   claim every span in result.too_wide { not is_narrow(span, limits.max_width) }
@@ -75,6 +85,11 @@ pub fn find(log: CounterLog, curve: Cubic, limits: Limits) -> Findings {
     sound_in_degrees(span, log, curve, limits)
   }
 
+  prove every span in spans { has_its_peak(span, log, curve) } by {
+    joined_has_its_peak(span, levels, log, curve, limits.threshold)
+  }
+
+  proof joined_are_apart(spans, levels, log, curve, limits.threshold)
   Findings {
     dips: spans.filter(span => span.width() <= limits.max_width),
     too_wide: spans.filter(span => not (span.width() <= limits.max_width)),
@@ -133,7 +148,12 @@ fn measure(log: CounterLog, curve: Cubic, threshold: F64) -> (List<Level>, Size)
 // would look too wide if they were joined to it.
 fn join(levels: [Level]) -> List<Span> {
   require levels.size == floats.rank_count
-  claim is_in_order(result)
+  proved require every level in levels {
+    if level is :over(it) { not it.peak_residual.is_nan() }
+  }
+
+  claim is_in_order(result) and are_split(result, levels)
+  claim every span in result { is_peak_of(span, levels) }
   claim every span in result { is_joined(span, levels) }
   claim every rank, level in levels {
     if level is :over(_) { is_covered(result, rank) }
@@ -141,7 +161,16 @@ fn join(levels: [Level]) -> List<Span> {
 
   var spans = List<Span>(), is_open = false
   for rank, level in levels {
-    invariant is_in_order(spans)
+    invariant is_in_order(spans) and are_split(spans, levels)
+    invariant every span in spans { is_peak_of(span, levels) }
+    invariant if spans.size > 0 {
+      every r in spans[spans.size - 1].hottest + 1..rank { levels[r] is not :over(_) }
+    }
+
+    invariant if spans.size > 0 and not is_open {
+      any r in spans[spans.size - 1].hottest + 1..rank { levels[r] is :within }
+    }
+
     invariant every span in spans { span.hottest < rank and is_joined(span, levels) }
     invariant if is_open {
       spans.size > 0 and every r in spans[spans.size - 1].coldest..rank { levels[r] is not :within }

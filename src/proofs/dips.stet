@@ -18,8 +18,13 @@ spec fn shows(
     }
     :over(outliers) => outliers.peak_index < done
       and rank_at(log, outliers.peak_index) == rank
+      and identical(outliers.peak_residual, residual_at(log, curve, outliers.peak_index))
+      and not outliers.peak_residual.is_nan()
       and every i in 0..done {
-        if rank_at(log, i) == rank { is_past(residual_at(log, curve, i), curve, threshold) }
+        if rank_at(log, i) == rank {
+          is_past(residual_at(log, curve, i), curve, threshold)
+            and residual_at(log, curve, i).abs() <= outliers.peak_residual.abs()
+        }
       }
   }
 }
@@ -35,6 +40,31 @@ spec fn is_joined(span: Span, levels: [Level]) -> Bool {
     and levels[span.coldest] is :over(_)
     and levels[span.hottest] is :over(_)
     and every rank in span.coldest..span.hottest + 1 { levels[rank] is not :within }
+}
+
+// Whether a span's peak is the largest of its levels' peaks, which are all on its side.
+spec fn is_peak_of(span: Span, levels: [Level]) -> Bool {
+  peak = span.outliers
+  span.hottest < levels.size
+    and (any rank in span.coldest..span.hottest + 1 {
+      levels[rank] is :over(it)
+        and it.peak_index == peak.peak_index
+        and identical(it.peak_residual, peak.peak_residual)
+    })
+    and every rank in span.coldest..span.hottest + 1 {
+      if levels[rank] is :over(it) {
+        is_on_side(span, it.peak_residual) and it.peak_residual.abs() <= peak.peak_residual.abs()
+      }
+    }
+}
+
+// Whether each span is on the other side from the one before, or a level between them is within.
+spec fn are_split(spans: [Span], levels: [Level]) -> Bool {
+  every k in 1..spans.size {
+    if is_on_side(spans[k - 1], spans[k].outliers.peak_residual) {
+      any rank in spans[k - 1].hottest + 1..spans[k].coldest { levels.get(rank) is some(:within) }
+    }
+  }
 }
 
 proof fn record_at(log: CounterLog, curve: Cubic, i: Int) {
@@ -62,6 +92,75 @@ proof fn joined_is_sound(
   } by {
     prove shows(levels[rank_at(log, i)], log, curve, threshold, rank_at(log, i), log.size())
   }
+}
+
+proof fn joined_has_its_peak(
+  span: Span,
+  levels: [Level],
+  log: CounterLog,
+  curve: Cubic,
+  threshold: F64,
+) {
+  require is_measured(levels, log, curve, threshold)
+  require is_joined(span, levels), is_peak_of(span, levels)
+  claim has_its_peak(span, log, curve)
+
+  prove every i in 0..log.size() {
+    if is_inside(span, rank_at(log, i)) {
+      residual_at(log, curve, i).abs() <= span.outliers.peak_residual.abs()
+        and takes_side(span, log, curve, rank_at(log, i))
+    }
+  } by {
+    prove shows(levels[rank_at(log, i)], log, curve, threshold, rank_at(log, i), log.size())
+    if levels[rank_at(log, i)] is :over(it) { prove is_farthest(log, curve, it.peak_index) }
+  }
+}
+
+proof fn joined_are_apart(
+  spans: [Span],
+  levels: [Level],
+  log: CounterLog,
+  curve: Cubic,
+  threshold: F64,
+) {
+  require is_measured(levels, log, curve, threshold), is_in_order(spans), are_split(spans, levels)
+  require every span in spans { is_joined(span, levels) and is_peak_of(span, levels) }
+  claim are_apart(spans, spans, log, curve, threshold)
+
+  prove every k, a in spans {
+    every m, b in spans {
+      if k < m and is_on_side(a, b.outliers.peak_residual) {
+        is_parted(a, b, log, curve, threshold)
+      }
+    }
+  } by {
+    next = spans[k + 1]
+    if is_on_side(a, next.outliers.peak_residual) {
+      prove every rank in a.hottest + 1..next.coldest {
+        if levels[rank] is :within { is_parted(a, b, log, curve, threshold) }
+      } by {
+        level_parts(a, b, levels[rank], rank, log, curve, threshold)
+      }
+    } else {
+      level_parts(a, b, levels[next.coldest], next.coldest, log, curve, threshold)
+    }
+  }
+}
+
+proof fn level_parts(
+  a: Span,
+  b: Span,
+  level: Level,
+  rank: Int,
+  log: CounterLog,
+  curve: Cubic,
+  threshold: F64,
+) {
+  require shows(level, log, curve, threshold, rank, log.size()), a.hottest < rank < b.coldest
+  require level is :within or (level is :over(it) and not is_on_side(a, it.peak_residual))
+  claim is_parted(a, b, log, curve, threshold)
+
+  if level is :over(it) { prove is_farthest(log, curve, it.peak_index) }
 }
 
 // A sampled temperature is a number, so its rank compares with others as the number does.
