@@ -127,6 +127,24 @@ spec fn are_apart(
   }
 }
 
+// How many of the first `done` records are kept, and have a rank in `from..to`.
+spec fn count_between(log: CounterLog, from: Int, to: Int, done: Int) -> Int {
+  if done <= 0 { return 0 }
+  count_between(log, from, to, done - 1) + Int(from <= rank_at(log, done - 1) < to)
+}
+
+// How many of the first `done` records are kept, and are past the threshold.
+spec fn count_past(log: CounterLog, curve: Cubic, threshold: F64, done: Int) -> Int {
+  if done <= 0 { return 0 }
+  is_kept = rank_at(log, done - 1) >= 0
+  count_past(log, curve, threshold, done - 1)
+    + Int(is_kept and is_past(residual_at(log, curve, done - 1), curve, threshold))
+}
+
+spec fn has_its_count(span: Span, log: CounterLog) -> Bool {
+  span.outliers.count == count_between(log, span.coldest, span.hottest + 1, log.size())
+}
+
 // The temperature that the report prints for a rank.
 spec fn degrees(rank: Rank) -> F64 { floats.named_number(floats.of_rank(rank).bits()) }
 

@@ -68,6 +68,11 @@ pub fn find(log: CounterLog, curve: Cubic, limits: Limits) -> Findings {
   claim are_apart(result.too_wide, result.dips, log, curve, limits.threshold)
   claim are_apart(result.too_wide, result.too_wide, log, curve, limits.threshold)
 
+  // The counts are those of the kept samples.
+  claim every span in result.dips { has_its_count(span, log) }
+  claim every span in result.too_wide { has_its_count(span, log) }
+  claim result.over_count == count_past(log, curve, limits.threshold, log.size())
+
   // A span is a dip exactly when it's narrow.
   claim every span in result.dips { is_narrow(span, limits.max_width) }
   claim every span in result.too_wide { not is_narrow(span, limits.max_width) }
@@ -87,6 +92,10 @@ pub fn find(log: CounterLog, curve: Cubic, limits: Limits) -> Findings {
 
   prove every span in spans { has_its_peak(span, log, curve) } by {
     joined_has_its_peak(span, levels, log, curve, limits.threshold)
+  }
+
+  prove every span in spans { has_its_count(span, log) } by {
+    levels_add_up(levels, log, span.coldest, span.hottest + 1)
   }
 
   proof joined_are_apart(spans, levels, log, curve, limits.threshold)
@@ -116,10 +125,14 @@ type Level = unsampled | within | over(Outliers)
 // Returns the level at each rank of temperature, and how many samples are past the threshold.
 fn measure(log: CounterLog, curve: Cubic, threshold: F64) -> (List<Level>, Size) {
   claim result.0.size == floats.rank_count
+  claim result.1 == count_past(log, curve, threshold, log.size())
+  claim every rank, level in result.0 { is_counted(level, log, rank, log.size()) }
   claim every rank, level in result.0 { shows(level, log, curve, threshold, rank, log.size()) }
 
   var levels = List.filled(floats.rank_count, Level.unsampled), over_count: Size = 0
   for index in 0..log.size() {
+    invariant over_count == count_past(log, curve, threshold, index)
+    invariant every r, level in levels { is_counted(level, log, r, index) }
     invariant every r, level in levels { shows(level, log, curve, threshold, r, index) }
 
     proof record_at(log, curve, index)
@@ -154,6 +167,10 @@ fn join(levels: [Level]) -> List<Span> {
 
   claim is_in_order(result) and are_split(result, levels)
   claim every span in result { is_peak_of(span, levels) }
+  claim every span in result {
+    span.outliers.count == total(levels, span.coldest, span.hottest + 1)
+  }
+
   claim every span in result { is_joined(span, levels) }
   claim every rank, level in levels {
     if level is :over(_) { is_covered(result, rank) }
@@ -163,6 +180,14 @@ fn join(levels: [Level]) -> List<Span> {
   for rank, level in levels {
     invariant is_in_order(spans) and are_split(spans, levels)
     invariant every span in spans { is_peak_of(span, levels) }
+    invariant every span in spans {
+      span.outliers.count == total(levels, span.coldest, span.hottest + 1)
+    }
+
+    invariant if spans.size > 0 {
+      spans[spans.size - 1].outliers.count == total(levels, spans[spans.size - 1].coldest, rank)
+    }
+
     invariant if spans.size > 0 {
       every r in spans[spans.size - 1].hottest + 1..rank { levels[r] is not :over(_) }
     }

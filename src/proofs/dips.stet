@@ -29,6 +29,23 @@ spec fn shows(
   }
 }
 
+// Whether a level has the count of its samples, among the first `done` records.
+spec fn is_counted(level: Level, log: CounterLog, rank: Int, done: Int) -> Bool {
+  level is :within or count_of(level) == count_between(log, rank, rank + 1, done)
+}
+
+spec fn count_of(level: Level) -> Int {
+  if level is :over(it) { it.count } else { 0 }
+}
+
+// The sum of the counts of the levels in `from..to`.
+spec fn total(levels: [Level], from: Int, to: Int) -> Int {
+  decreases to - from
+
+  if to <= from { return 0 }
+  total(levels, from, to - 1) + count_of(levels.get(to - 1) else :unsampled)
+}
+
 spec fn is_measured(levels: [Level], log: CounterLog, curve: Cubic, threshold: F64) -> Bool {
   levels.size == floats.rank_count
     and every rank, level in levels { shows(level, log, curve, threshold, rank, log.size()) }
@@ -161,6 +178,29 @@ proof fn level_parts(
   claim is_parted(a, b, log, curve, threshold)
 
   if level is :over(it) { prove is_farthest(log, curve, it.peak_index) }
+}
+
+proof fn levels_add_up(levels: [Level], log: CounterLog, from: Int, to: Int) {
+  require 0 <= from <= to <= levels.size
+  require every rank in from..to {
+    levels[rank] is not :within and is_counted(levels[rank], log, rank, log.size())
+  }
+
+  decreases to - from
+  claim total(levels, from, to) == count_between(log, from, to, log.size())
+
+  if from == to {
+    counts_add_up(log, from, from, from, log.size())
+  } else {
+    levels_add_up(levels, log, from, to - 1)
+    counts_add_up(log, from, to - 1, to, log.size())
+  }
+}
+
+proof fn counts_add_up(log: CounterLog, from: Int, middle: Int, to: Int, done: Int) {
+  require from <= middle <= to
+  claim count_between(log, from, to, done)
+    == count_between(log, from, middle, done) + count_between(log, middle, to, done)
 }
 
 // A sampled temperature is a number, so its rank compares with others as the number does.
