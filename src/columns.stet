@@ -2,11 +2,15 @@
 
 // Adds nothing if the count is negative, so that a wide cell pushes the rest of its line along.
 pub fn add_spaces(edit out: Text, count: Int) {
+  claim out.bytes == old out.bytes + repeated_byte(' ', max(count, 0))
+
   for _ in 0..count { out.push(' ') }
 }
 
 // Appends a residual with four decimal places, and spaces before it to make up the width.
 pub fn add_residual(edit out: Text, ppm: F64, width: Size) {
+  claim out.bytes.starts_with(old out.bytes)
+
   // A least-squares residual is at most 65,504 times the square root of the number of samples.
   units = (ppm.abs() * 10_000.0).round().to_int(0, 1 << 56) else panic("a residual is in range")
   is_negative = ppm < 0.0 and units > 0

@@ -20,6 +20,9 @@ const no_residual = "-".pad_start(residual_width)
 // Writing out a float's digits is most of a row's work, and a long log repeats the same floats. So
 // this keeps the cell for each bit pattern, which is empty until it's first needed.
 pub type Listing { cells: List<Text> } where cells.size == 1 << 16
+  claim every bits, text in @cells {
+    text.is_empty() or text == cell(F16.from_bits(u16.wrap(bits)))
+  }
 
 pub fn Listing.new() -> Listing { Listing { cells: List.filled(1 << 16, "") } }
 
@@ -31,6 +34,9 @@ pub fn Listing.add_row(
   index: Size,
 ) {
   require index < log.size()
+
+  // The row starts with the record's offset and its two floats, and ends with its status.
+  claim out.bytes.starts_with(old out.bytes + row_start(log, index))
   claim out.bytes.ends_with(status(log, analysis, index))
 
   offset = log.offset(index)
@@ -48,6 +54,17 @@ pub fn Listing.add_row(
   } else {
     out.add("{no_residual}  kept\n")
   }
+}
+
+spec fn row_start(log: CounterLog, index: Size) -> [u8] {
+  require index < log.size()
+
+  record = log.record(index)
+  repeated_byte(' ', max(0, offset_width - columns.digit_count(log.offset(index))))
+    + signed_decimal(12 + 6 * index)
+    + "  ".bytes
+    + cell(record.temperature).bytes
+    + cell(record.deviation).bytes
 }
 
 // What a reader sees at the end of a record's row.
@@ -78,6 +95,8 @@ fn hex_digit(n: u16) -> Ascii {
 }
 
 fn Listing.add_float(edit self, edit out: Text, x: F16) {
+  claim out.bytes == old out.bytes + cell(x).bytes
+
   if @cells[x.bits()].is_empty() { @cells[x.bits()] = cell(x) }
   out.add(@cells[x.bits()])
 }
@@ -95,6 +114,7 @@ fn cell(x: F16) -> Text {
 }
 
 fn add_residual_and_status(edit out: Text, analysis: Analysis, sample: Record) {
+  claim out.bytes.starts_with(old out.bytes)
   claim if records.is_finite(sample) { out.bytes.ends_with(fitted_status(analysis, sample)) }
 
   residual = fitting.residual(analysis.fit.curve, sample)

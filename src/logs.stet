@@ -36,6 +36,9 @@ pub fn decode(bytes: [u8]) -> CounterLog {
   claim never panics
   claim succeeds == (bytes.size >= 12 and bytes[..4] == "FCL1".bytes)
   claim if succeeds { result.bytes == bytes }
+  claim if succeeds {
+    result.serial == bytes.load_le32(4) and result.nominal_hz == bytes.load_le32(8)
+  }
 
   if not magic.bytes.starts_with(bytes.first_items(magic.size)) { fail NotALog.wrong_magic }
   if bytes.size < header_size { fail NotALog.short_header }
