@@ -95,3 +95,34 @@ test "a curve that never falls has no turnover" (inflection: i8) {
   expect turnovers_of(t => 1e-4 * (t - F64(inflection)).powi(3)).is_empty()
   expect turnovers_of(t => 1e-4 * (t - F64(inflection)).powi(3) + 0.1 * t).is_empty()
 }
+
+test "a shallow pair of turnovers isn't taken for rounding error" {
+  expect turnovers_of(t => 1e-4 * t.powi(3) - 3e-4 * t)
+    == [(:maximum, -1.0, 0.0002), (:minimum, 1.0, -0.0002)]
+}
+
+test "a tiny coefficient is shown if its term is more than rounding error" {
+  curve = try fit(points_on(t => 1000.0 + 1e-10 * (t - 25.0).powi(3)))
+  expect (curve.around(25.0).of[3] - 1e-10).abs() < 1e-15
+}
+
+// The dips rely on this bound. The deviations differ by so little that terms are often left out.
+test "four points are met to within the curve's greatest error" {
+  for a in -6..=6 {
+    for b in -6..=6 {
+      for c in -6..=6 {
+        points = List.filled_by(4, i => Point {
+          temperature: [-40.0, 85.0, 20.0, 60.0][i],
+          count: 1.0,
+          mean_deviation: 1000.0 + 5e-9 * F64([0, a, b, c][i]),
+        })
+
+        curve = try fit(points)
+        expect curve.max_error() < 1e-7
+        for point in points {
+          expect (curve.at(point.temperature) - point.mean_deviation).abs() <= curve.max_error()
+        }
+      }
+    }
+  }
+}

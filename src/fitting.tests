@@ -20,3 +20,16 @@ test "rejected samples and the order of the records don't move the curve" (more:
   expect dirty.coldest == clean.coldest and dirty.hottest == clean.hottest
   expect (dirty.rms - clean.rms).abs() < 1e-12
 }
+
+test "the largest residual is the first of those that tie" {
+  rows = [
+    (0.0, 1.0),
+    (1.0, F64.nan()),
+    (0.0, -1.0),
+    (1.0, -2.0),
+    (1.0, 2.0),
+    (2.0, 0.0),
+    (3.0, 0.0),
+  ]
+  expect (try fit_of(rows)).largest == Outlier { offset: 30, residual: -2.0 }
+}
