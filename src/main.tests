@@ -51,6 +51,8 @@ test "a log with no records has no fit" with scenarios {
         """,
       stderr: "fclog: there are too few kept samples to fit a curve\n",
     }
+
+    expect run_command("log").stdout.ends_with("temperatures\n\n{listing.heading}")
   })
 }
 
@@ -154,6 +156,81 @@ test "the options set how large and how narrow a dip is" with scenarios {
     for option in ["-t 0", "-t -1", "-t nan", "-t inf", "-w -1", "-w nan"] {
       refused = run_command("log {option}")
       expect refused.exit_code == 2 and refused.stdout == ""
+    }
+  })
+}
+
+// Each temperature has one sample that's this far from 2 T, and two that are half as far the other
+// way. The curve is then 2 T.
+fn around_line(distances: [(F64, F64)]) -> List<u8> {
+  sample_logs.of_numbers(distances.flat_map(((t, ppm)) => [
+    (t, 2.0 * t + ppm),
+    (t, 2.0 * t - ppm / 2.0),
+    (t, 2.0 * t - ppm / 2.0),
+  ]))
+}
+
+test "each kind of span and of marked sample, worked by hand" with scenarios {
+  // From cold to hot: a wide span, a dip on the other side, a temperature with only one sample past
+  // the threshold, a dip of just the greatest width, and another wide span.
+  bytes = around_line([
+    (0.0, 3.0),
+    (6.0, 4.0),
+    (7.0, -5.0),
+    (8.0, 1.5),
+    (9.0, -3.0),
+    (14.0, -6.0),
+    (15.0, 7.0),
+    (30.0, 3.0),
+  ])
+
+  with_log(bytes, () => {
+    report = run_command("log").stdout
+    expect report.contains("""
+      no turnover
+      residuals: rms 3.1150 ppm, largest 7.0000 ppm at offset 120
+
+      2 activity dips (past 1 ppm, at most 5 C wide)
+        dip 1: 7 to 7 C, 3 samples, peak -5.0000 ppm at offset 48
+        dip 2: 9 to 14 C, 6 samples, peak -6.0000 ppm at offset 102
+        too wide for a dip: 0 to 6 C, 6 samples, peak 4.0000 ppm at offset 30
+        too wide for a dip: 15 to 30 C, 6 samples, peak 7.0000 ppm at offset 120
+      samples past the threshold: 9 in dips, 13 elsewhere
+
+      """)
+
+    expect marked(report).map(row => "{row.cut(' ').1 else ""}")
+      == List<Text>.filled(6, "kept over")
+        + List<Text>.filled(3, "kept dip 1")
+        + ["kept over"]
+        + List<Text>.filled(6, "kept dip 2")
+        + List<Text>.filled(6, "kept over")
+
+    expect run_command("log --summary --max-width 0").stdout
+      .contains("\n1 activity dip (past 1 ppm, at most 0 C wide)\n  dip 1: 7 to 7 C,")
+  })
+}
+
+test "a turnover below the sweep is marked, and one that rounds to 0 has no sign" with scenarios {
+  // The curve is 256 T^2 + T, whose minimum is -1/1024 ppm at -1/512 °C. These samples of it
+  // are exact in 16 bits.
+  rows = [0.25, 0.5, 1.0, 2.0].map(t => (t, 256.0 * t * t + t))
+  with_log(sample_logs.of_numbers(rows), () => {
+    expect run_command("log").stdout
+      .contains("\nturnover at 0.00 C: minimum of -0.0010 ppm, outside the sweep\n")
+  })
+}
+
+test "a tail changes nothing in a report but its own line, and the exit code" with scenarios {
+  // Five bytes of this record hold both of its floats, which would be a dip.
+  tail = sample_logs.of_numbers([(20.0, 99.0)])[12..12 + each(1..=5)]
+  with_log(sweep_with_dips(), () => {
+    write_file("cut", sweep_with_dips() + tail)
+    line = "truncated tail: {tail.size.with_noun("byte", "bytes")} at offset 774, not decoded\n"
+    expect run_command("cut") == CommandResult {
+      exit_code: 1,
+      stdout: run_command("log").stdout.replace(" 1 rejected\n", " 1 rejected\n{line}"),
+      stderr: "fclog: the log has a truncated tail\n",
     }
   })
 }

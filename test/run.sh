@@ -28,3 +28,9 @@ expect_text err 'no such file or folder'
 
 expect_exit 0 "$PROGRAM" --help
 expect_text out usage
+
+# A full disk loses the report, which matters more than the log's tail.
+if [ -w /dev/full ]; then
+  expect_exit 3 sh -c '"$PROGRAM" cut.fcl > /dev/full'
+  expect_text err 'the report is incomplete'
+fi
