@@ -132,6 +132,8 @@ fn measure(log: CounterLog, curve: Cubic, threshold: F64) -> (List<Level>, Size)
   var levels = List.filled(floats.rank_count, Level.unsampled), over_count: Size = 0
   for index in 0..log.size() {
     invariant over_count == count_past(log, curve, threshold, index)
+
+    // Each level sums up the records that have been read so far.
     invariant every r, level in levels { is_counted(level, log, r, index) }
     invariant every r, level in levels { shows(level, log, curve, threshold, r, index) }
 

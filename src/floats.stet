@@ -89,8 +89,6 @@ pub proof fn rank_keeps_the_number(x: F16) {
   require is_finite(x.bits())
   claim is_finite(of_rank(rank(x)).bits())
   claim named_number(of_rank(rank(x)).bits()) == named_number(x.bits())
-
-  ranks_are_in_order(of_rank(rank(x)), x)
 }
 
 // Appends every digit of a finite number. The shortest digits that identify it would be a slightly

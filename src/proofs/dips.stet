@@ -129,7 +129,6 @@ proof fn joined_has_its_peak(
     }
   } by {
     prove shows(levels[rank_at(log, i)], log, curve, threshold, rank_at(log, i), log.size())
-    if levels[rank_at(log, i)] is :over(it) { prove is_farthest(log, curve, it.peak_index) }
   }
 }
 
@@ -151,14 +150,10 @@ proof fn joined_are_apart(
       }
     }
   } by {
+    // If the next span is on the same side, a level that's within comes before it. If not, its own
+    // coldest level parts a from b.
     next = spans[k + 1]
-    if is_on_side(a, next.outliers.peak_residual) {
-      prove every rank in a.hottest + 1..next.coldest {
-        if levels[rank] is :within { is_parted(a, b, log, curve, threshold) }
-      } by {
-        level_parts(a, b, levels[rank], rank, log, curve, threshold)
-      }
-    } else {
+    if not is_on_side(a, next.outliers.peak_residual) {
       level_parts(a, b, levels[next.coldest], next.coldest, log, curve, threshold)
     }
   }
@@ -176,8 +171,6 @@ proof fn level_parts(
   require shows(level, log, curve, threshold, rank, log.size()), a.hottest < rank < b.coldest
   require level is :within or (level is :over(it) and not is_on_side(a, it.peak_residual))
   claim is_parted(a, b, log, curve, threshold)
-
-  if level is :over(it) { prove is_farthest(log, curve, it.peak_index) }
 }
 
 proof fn levels_add_up(levels: [Level], log: CounterLog, from: Int, to: Int) {
@@ -189,9 +182,7 @@ proof fn levels_add_up(levels: [Level], log: CounterLog, from: Int, to: Int) {
   decreases to - from
   claim total(levels, from, to) == count_between(log, from, to, log.size())
 
-  if from == to {
-    counts_add_up(log, from, from, from, log.size())
-  } else {
+  if from < to {
     levels_add_up(levels, log, from, to - 1)
     counts_add_up(log, from, to - 1, to, log.size())
   }
@@ -207,13 +198,6 @@ proof fn counts_add_up(log: CounterLog, from: Int, middle: Int, to: Int, done: I
 proof fn sampled_is_finite(log: CounterLog, curve: Cubic, rank: Rank) {
   require is_sampled(log, rank)
   claim floats.is_finite(floats.of_rank(rank).bits())
-
-  prove every i in 0..log.size() {
-    if rank_at(log, i) == rank { floats.is_finite(floats.of_rank(rank).bits()) }
-  } by {
-    record_at(log, curve, i)
-    if log.kept(i) is some(sample) { floats.rank_keeps_the_number(sample.temperature) }
-  }
 }
 
 proof fn sound_in_degrees(span: Span, log: CounterLog, curve: Cubic, limits: Limits) {
@@ -231,12 +215,9 @@ proof fn sound_in_degrees(span: Span, log: CounterLog, curve: Cubic, limits: Lim
       fitting.named_residual(curve, sample).abs() > limits.threshold
     }
   } by {
-    record_at(log, curve, i)
     if log.kept(i) is some(sample) {
       floats.ranks_are_in_order(floats.of_rank(span.coldest), sample.temperature)
       floats.ranks_are_in_order(sample.temperature, floats.of_rank(span.hottest))
-      prove is_inside(span, rank_at(log, i))
-      prove is_past(residual_at(log, curve, i), curve, limits.threshold)
       prove exceeds(curve, residual_at(log, curve, i), limits.threshold)
     }
   }

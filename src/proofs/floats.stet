@@ -22,7 +22,6 @@ proof fn conversion_is_exact(bits: u16) {
   prove every row in 32..48 { row_converts_exactly(row) }
   prove every row in 48..64 { row_converts_exactly(row) }
   prove row_converts_exactly(Int(bits) / 1024)
-  prove converts_exactly(u16.wrap(Int(bits)))
 }
 
 proof fn steps_are_in_order(a: u16, b: u16) {
