@@ -140,6 +140,7 @@ test "a sample that's just the threshold from a bent curve isn't marked" with sc
   rows = [(-34.0, 19.25), (-33.0, 9.0), (-32.0, 4.5), (-31.0, 3.0), (-30.0, 19.25)]
   with_log(sample_logs.of_numbers(rows), () => {
     report = run_command("log").stdout
+    expect report.contains("  dip 1: -32 to -32 C, 1 sample, peak 1.5000 ppm at offset 24\n")
     expect report.contains("samples past the threshold: 1 in dips, 0 elsewhere\n")
     expect marked(report) == ["24 kept dip 1"]
   })
