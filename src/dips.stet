@@ -68,6 +68,11 @@ pub fn find(log: CounterLog, curve: Cubic, limits: Limits) -> Findings {
   claim are_apart(result.too_wide, result.dips, log, curve, limits.threshold)
   claim are_apart(result.too_wide, result.too_wide, log, curve, limits.threshold)
 
+  // Nor can a part of a wide span be flagged as well.
+  claim every dip in result.dips {
+    every span in result.too_wide { dip.hottest < span.coldest or span.hottest < dip.coldest }
+  }
+
   // The counts are those of the kept samples.
   claim every span in result.dips { has_its_count(span, log) }
   claim every span in result.too_wide { has_its_count(span, log) }
