@@ -173,12 +173,7 @@ fn join(levels: [Level]) -> List<Span> {
   }
 
   claim is_in_order(result) and are_split(result, levels)
-  claim every span in result { is_peak_of(span, levels) }
-  claim every span in result {
-    span.outliers.count == total(levels, span.coldest, span.hottest + 1)
-  }
-
-  claim every span in result { is_joined(span, levels) }
+  claim every span in result { is_made_of(span, levels) }
   claim every rank, level in levels {
     if level is :over(_) { is_covered(result, rank) }
   }
@@ -186,26 +181,11 @@ fn join(levels: [Level]) -> List<Span> {
   var spans = List<Span>(), is_open = false
   for rank, level in levels {
     invariant is_in_order(spans) and are_split(spans, levels)
-    invariant every span in spans { is_peak_of(span, levels) }
-    invariant every span in spans {
-      span.outliers.count == total(levels, span.coldest, span.hottest + 1)
-    }
-
+    invariant every span in spans { span.hottest < rank and is_made_of(span, levels) }
     invariant if spans.size > 0 {
-      spans[spans.size - 1].outliers.count == total(levels, spans[spans.size - 1].coldest, rank)
-    }
-
-    invariant if spans.size > 0 {
-      every r in spans[spans.size - 1].hottest + 1..rank { levels[r] is not :over(_) }
-    }
-
-    invariant if spans.size > 0 and not is_open {
-      any r in spans[spans.size - 1].hottest + 1..rank { levels[r] is :within }
-    }
-
-    invariant every span in spans { span.hottest < rank and is_joined(span, levels) }
-    invariant if is_open {
-      spans.size > 0 and every r in spans[spans.size - 1].coldest..rank { levels[r] is not :within }
+      is_latest(spans[spans.size - 1], levels, rank, is_open)
+    } else {
+      not is_open
     }
 
     match level {

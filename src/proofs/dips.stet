@@ -75,6 +75,24 @@ spec fn is_peak_of(span: Span, levels: [Level]) -> Bool {
     }
 }
 
+spec fn is_made_of(span: Span, levels: [Level]) -> Bool {
+  is_joined(span, levels)
+    and is_peak_of(span, levels)
+    and span.outliers.count == total(levels, span.coldest, span.hottest + 1)
+}
+
+// Whether no level after a span and before `next` is over. It's open unless one of them is within.
+spec fn is_latest(span: Span, levels: [Level], next: Int, is_open: Bool) -> Bool {
+  next <= levels.size
+    and span.outliers.count == total(levels, span.coldest, next)
+    and (every rank in span.hottest + 1..next { levels[rank] is not :over(_) })
+    and if is_open {
+      every rank in span.coldest..next { levels[rank] is not :within }
+    } else {
+      any rank in span.hottest + 1..next { levels[rank] is :within }
+    }
+}
+
 // Whether each span is on the other side from the one before, or a level between them is within.
 spec fn are_split(spans: [Span], levels: [Level]) -> Bool {
   every k in 1..spans.size {
