@@ -64,21 +64,47 @@ Numbers are little-endian, and floats are IEEE 754 binary16.
 | 16 + 6i | 2 | Its flags, which are shown and otherwise ignored |
 
 ## What's proved
+The log:
 - Every file that has a whole header with `FCL1` is decoded, no other is, and none can make the
-  decoding of records panic.
+  decoding of records panic. The serial number and the frequency are those in the header.
 - A sample is rejected exactly when either float has an all-ones exponent or is subnormal. The
   classifier that takes four records at a time gives the same answers as the plain loop.
 - Record i is the six bytes at offset 12 + 6i. Any bytes left over are the tail, and are in no record.
-- Every kept sample at a temperature inside a dip has a residual past the threshold, and no dip is
-  wider than the limit.
-- A temperature whose kept samples are all past the threshold is in a dip, or in a span that's listed
-  as too wide.
+- A kept sample's value is exactly the number that its bits name, and temperatures are put in the
+  order of those numbers.
 
-The last two take the residuals, the widths and the order of temperatures as the code works them out.
+The spans, which are the dips and those listed as too wide:
+- Every kept sample at a temperature inside a span has a residual past the threshold, and a span has
+  a kept sample at each end.
+- A temperature whose kept samples are all past the threshold is in a span, and in only one.
+- A span is a dip exactly when it's no wider than the limit.
+- A span stays on one side of the curve, going by the largest residual at each temperature. It never
+  stops short: between two spans on the same side, a sample is within the threshold or on the other
+  side.
+- A span's count and its peak are those of its kept samples, and the count of all the samples past
+  the threshold is right.
+
+The row for a record:
+- It starts with that record's offset, and has the cells for that record's two floats.
+- It ends with `rejected` exactly when the sample is. `kept dip N` marks just the samples inside the
+  Nth dip, and `kept over` the others that are past the threshold.
+
+## Where the proofs stop
+- They hold for any curve, and say nothing of whether it's the right one. A residual is the exact
+  deviation less the curve's value at the exact temperature, as worked out in 64-bit floats.
+- "Past the threshold" means past by more than the curve's bound on its own error, so that rounding
+  can't make a dip. That the bound is large enough, and under 1e-10 of the largest deviation, is only
+  tested.
+- They end at the list of spans and at one row. Passing the options, the curve and the spans from
+  one step to the next, printing every row, and writing the summary are only tested.
+- Apart from the decoding, they're about calls that return. Indexes and sums that aren't proved safe
+  are checked at run time, and so is the size of a printed residual.
 
 ## What's only tested
-- That a kept value is exactly the number that its bits name, that it's printed exactly, and that
-  temperatures are put in the right order. These are tested on every finite bit pattern.
+- That a kept value is printed exactly. This is tested on every finite bit pattern.
 - The fit, the turnovers and the residuals, against hand-worked cases and a fit in exact fractions.
-- That each span is as long as it can be, and its width, count and peak, against a brute-force model.
-- The report's text and the exit codes, on logs of up to ten million records.
+- That a sample whose exact residual is just the threshold isn't marked, and one a little past it
+  is, on bent curves and on temperatures that crowd together or lie far apart.
+- Which sample is the peak when several tie, against a brute-force model.
+- The summary's text, a row's flags and residual, and the exit codes, on logs of up to ten million
+  records.
