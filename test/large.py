@@ -36,3 +36,13 @@ code, summary, last = run(random.Random(1).randbytes(6_000_005))
 assert code == 1
 assert "truncated tail: 5 bytes at offset 6000012" in summary
 assert last[0] == "6000006", last
+
+# Both groups of five are off a flat curve by a pattern that no cubic has any part in, so the
+# deviations are the exact residuals. At -39 and -37 °C they're just the threshold.
+pattern = [0.25, -1, 1.5, -1, 0.25]
+soak = [struct.pack("<eeH", 8 * ppm, 60 + i / 32, 0) * 1_000_000 for i, ppm in enumerate(pattern)]
+cold = [struct.pack("<eeH", ppm, -40 + i, 0) for i, ppm in enumerate(pattern)]
+code, summary, last = run(b"".join(soak + cold))
+assert code == 0
+assert "\n6 activity dips " in summary and "dip 1: -38 to -38 C, 1 sample" in summary, summary
+assert "\nno turnover\n" in summary, summary
