@@ -146,6 +146,22 @@ test "a sample that's just the threshold from a bent curve isn't marked" with sc
   })
 }
 
+test "a tie between the two sides goes to the first sample, whatever the curve" with scenarios {
+  // The curve goes through the middle of each pair, so the residuals are 2, -2, 2, -2 and so on.
+  middles = [(20.0, 1.75), (22.0, 9.25), (24.0, 5.0), (26.0, 10.0)]
+  rows = middles.flat_map(((t, ppm)) => [(t, ppm + 2.0), (t, ppm - 2.0)])
+  with_log(sample_logs.of_numbers(rows), () => {
+    expect run_command("log --summary").stdout.ends_with("""
+      residuals: rms 2.0000 ppm, largest 2.0000 ppm at offset 12
+
+      0 activity dips (past 1 ppm, at most 5 C wide)
+        too wide for a dip: 20 to 26 C, 8 samples, peak 2.0000 ppm at offset 12
+      samples past the threshold: 0 in dips, 8 elsewhere
+
+      """)
+  })
+}
+
 test "the options set how large and how narrow a dip is" with scenarios {
   with_log(sweep_with_dips(), () => {
     report = run_command("log --threshold 3.2 --max-width 1.5").stdout
