@@ -238,6 +238,14 @@ test "a turnover below the sweep is marked, and one that rounds to 0 has no sign
   })
 }
 
+test "a turnover at the very end of the sweep is inside it" with scenarios {
+  // The curve is 2 + (T + 3)^2 / 200.
+  rows = [(-23.0, 4.0), (-18.0, 3.125), (-13.0, 2.5), (-8.0, 2.125), (-3.0, 2.0)]
+  with_log(sample_logs.of_numbers(rows), () => {
+    expect run_command("log").stdout.contains("\nturnover at -3.00 C: minimum of 2.0000 ppm\n")
+  })
+}
+
 test "a tail changes nothing in a report but its own line, and the exit code" with scenarios {
   // Five bytes of this record hold both of its floats, which would be a dip.
   tail = sample_logs.of_numbers([(20.0, 99.0)])[12..12 + each(1..=5)]
