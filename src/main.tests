@@ -246,6 +246,23 @@ test "a turnover at the very end of the sweep is inside it" with scenarios {
   })
 }
 
+test "a stray sample beside crowded ones doesn't cost the curve its cubic term" with scenarios {
+  // The two hottest are 1.2e-7 °C apart. The answers were worked out in exact fractions.
+  rows = [(-65_408.0, -65_280.0), (-25.0, 0.0), (-6.12e-5, 6.104e-5), (-6.11e-5, 6.115e-5)]
+  with_log(sample_logs.of_numbers(rows), () => {
+    expect run_command("log").stdout.contains("""
+      with x = T - 25
+        a0 =  5.001936282e+01
+        a1 =  3.001916713e+00
+        a2 =  4.006117811e-02
+        a3 =  6.117793643e-07
+      turnover at -43592.87 C: maximum of 25318467.1715 ppm
+      turnover at -12.50 C: minimum of -6.2487 ppm
+
+      """)
+  })
+}
+
 test "a tail changes nothing in a report but its own line, and the exit code" with scenarios {
   // Five bytes of this record hold both of its floats, which would be a dip.
   tail = sample_logs.of_numbers([(20.0, 99.0)])[12..12 + each(1..=5)]
