@@ -1,164 +1,146 @@
-// Least-squares cubics of deviation against temperature.
+// Least-squares cubics of deviation against temperature, worked out exactly.
 //
-// Normal equations in powers of the temperature lose all their digits if one stray sample is far
-// from the rest, and such a sample is kept as long as it's a normal float. So the fit is made in
-// Newton's form, whose terms are 1, (t - k0), (t - k0)(t - k1) and (t - k0)(t - k1)(t - k2). Each
-// knot is the sampled temperature at which the term before it is largest, and each term is scaled
-// to be at most 1. That keeps the equations well conditioned for any four temperatures.
+// Every sample is a whole number of steps (see `floats.steps`), so the normal equations are solved
+// in big integers. Floats won't do. One stray sample or a long soak costs them most of their
+// digits, and any rounding at all can decide a tie, or put a residual past the threshold.
+import big { Integer }
+import half { F16 }
+import ./floats { steps_per_unit }
 
-// One number for each term of a cubic, lowest first.
-pub data Terms { of: [F64; 4] }
-Terms is vector
+// A turnover's temperature is worked out to within 2^-128 of a step.
+const root_bits = 128
 
-const zero = Terms { of: [0.0; 4] }
+// All the samples at one temperature. The total is that of their deviations, in steps.
+pub data Point { temperature: F16, count: Size, total: i128 }
 
-// A term that's below this part of the largest deviation is only the fit's rounding error.
-const relative_noise = 1e-11
-
-// All the samples at one temperature.
-pub data Point { temperature: F64, count: F64, mean_deviation: F64 }
-
-pub type Cubic {
-  knots: [F64; 4],  // No term uses the last one.
-  weights: Terms,
-  noise: F64,  // Deviations that are closer than this can't be told apart.
-}
-  claim not (@noise < 0.0)
+// Each numerator over the denominator is the coefficient of one power of the temperature, lowest
+// first. The temperature and the deviation are both in steps.
+pub type Cubic { numerators: List<Integer>, denominator: Integer } where numerators.size == 4
 
 // Returns none for fewer than four points, which many cubics fit equally well. The points have to
-// be at different temperatures.
+// be at different temperatures, and each needs a sample.
 pub fn fit(points: [Point]) -> Cubic? {
   claim (result is none) == (points.size < 4)
 
   if points.size < 4 { return none }
 
-  var knots = [0.0; 4], scales = zero
-  for k in 0..4 {
-    farthest = points.max_by(point => newton_terms(knots, point.temperature).of[k].abs()) else never
-    knots[k] = farthest.temperature
-    scales.of[k] = 1.0 / newton_terms(knots, farthest.temperature).of[k].abs()
-  }
-
-  // The second round fits what the first left over, which removes most of its rounding error.
-  var scaled_weights = zero
-  for _ in 0..2 {
-    var equations = NormalEquations {}
-    for point in points {
-      terms = newton_terms(knots, point.temperature) * scales
-      equations.add(terms, point.mean_deviation - terms.dot(scaled_weights), point.count)
-    }
-
-    scaled_weights += equations.solve()
-  }
-
-  // Without this, rounding would bend a straight line into a cubic.
-  var noise = 0.0
+  var moments = List.filled(7, Integer.from_int(0)), right = List.filled(4, Integer.from_int(0))
   for point in points {
-    noise = max(noise, relative_noise * point.mean_deviation.abs())
+    temperature = floats.steps(point.temperature)
+    add_powers(edit moments, Integer.from_int(point.count), temperature)
+    add_powers(edit right, Integer.from_i128(point.total), temperature)
   }
 
-  for k in reverse 0..4 {
-    if scaled_weights.of[k].abs() > noise { break }
-    scaled_weights.of[k] = 0.0
-  }
+  // Cramer's rule. The matrix is positive definite, so its determinant is above 0.
+  columns = List.filled_by(4, k => copy moments[k..k + 4])
+  numerators = List.filled_by(4, k => {
+    var replaced = copy columns
+    replaced[k] = right
+    determinant(replaced)
+  })
 
-  Cubic { knots, weights: scaled_weights * scales, noise }
+  Cubic { numerators, denominator: determinant(columns) }
 }
 
-pub fn Cubic.at(self, temperature: F64) -> F64 { newton_terms(@knots, temperature).dot(@weights) }
-
-// How far `at` may be from the exact least-squares curve, at a sampled temperature. Rounding can
-// move it by the noise, and so can each of the four terms if `fit` left it out.
-pub fn Cubic.max_error(self) -> F64 {
-  claim not (result < 0.0)
-
-  5.0 * @noise
+// Adds weight * x^k to the kth sum.
+fn add_powers(edit sums: [Integer], take weight: Integer, x: Int) {
+  var term = weight
+  for edit sum in sums {
+    sum = sum.add(term)
+    term = term.mul_int(x)
+  }
 }
 
-// Returns the coefficients of the powers of (temperature - center). One whose term is only rounding
-// error all through the sweep is returned as 0.
-pub fn Cubic.around(self, center: F64) -> Terms {
-  var sum = zero, reach = 0.0
-  for k in reverse 0..4 {
-    [a0, a1, a2, _] = sum.of
-    sum = Terms { of: [@weights.of[k], a0, a1, a2] } + sum * (center - @knots[k])
-    reach = max(reach, (center - @knots[k]).abs())
-  }
+// Expands a square matrix along its first row.
+fn determinant(columns: [List<Integer>]) -> Integer {
+  if columns.is_empty() { return Integer.from_int(1) }
 
-  for k in 0..4 {
-    if sum.of[k].abs() * reach.powi(k) <= @noise { sum.of[k] = 0.0 }
+  var sum = Integer.from_int(0)
+  for k, column in columns {
+    var minor = columns.map(other => copy other[1..])
+    _ = minor.remove(k)
+    term = column[0].mul(determinant(minor))
+    sum = if k % 2 == 0 { sum.add(term) } else { sum.sub(term) }
   }
 
   sum
 }
 
-pub type Turn = maximum | minimum
-pub data Turnover { turn: Turn, temperature: F64, deviation: F64 }
+// The curve's deviation at one temperature: the nearest whole number of steps, and what's left.
+pub type Height { pub readonly whole: Int, pub readonly rest: F64 }
 
-// Returns the places where the slope changes sign, coldest first.
-pub fn Cubic.turnovers(self) -> List<Turnover> {
-  center = @knots[2]  // This one is inside the sweep.
-  [_, a1, a2, a3] = @around(center).of
-  if a3 == 0.0 {
-    if a2 == 0.0 { return [] }
-    return [@turnover(if a2 < 0.0 { :maximum } else { :minimum }, center - a1 / (2.0 * a2))]
+// The temperature is in steps. It has to have been sampled, since the curve can be huge elsewhere.
+pub fn Cubic.at(self, temperature: Int) -> Height {
+  var sum = Integer.from_int(0)
+  for numerator in reverse @numerators { sum = sum.mul_int(temperature).add(numerator) }
+
+  whole = sum.div_rounded(@denominator, :half_even) else panic("a fit's determinant isn't 0")
+  Height {
+    whole: whole.to_int() else panic("the curve is in range where it was sampled"),
+    rest: quotient(sum.sub(whole.mul(@denominator)), @denominator),
   }
-
-  // The slope is a1 + 2 a2 x + 3 a3 x^2. This form of its roots never subtracts two near numbers.
-  discriminant = a2 * a2 - 3.0 * a1 * a3
-  if discriminant <= 0.0 { return [] }
-  q = -(a2 + discriminant.sqrt().copysign(a2))
-  (one, other) = (center + q / (3.0 * a3), center + a1 / q)
-  lower = @turnover(if a3 > 0.0 { :maximum } else { :minimum }, min(one, other))
-  upper = @turnover(if a3 > 0.0 { :minimum } else { :maximum }, max(one, other))
-
-  // Rounding can put a tiny wiggle in a curve that only levels off.
-  if (lower.deviation - upper.deviation).abs() <= @noise { [] } else { [lower, upper] }
 }
 
-fn Cubic.turnover(self, turn: Turn, temperature: F64) -> Turnover {
-  Turnover { turn, temperature, deviation: @at(temperature) }
+// A deviation less this height, in ppm. The whole steps are subtracted before anything is rounded,
+// so the answer depends only on the exact residual. Equal residuals therefore tie, a smaller one
+// never comes out larger, and one that's exactly the threshold comes out as the threshold.
+pub fn Height.residual(self, deviation: F16) -> F64 {
+  (F64(floats.steps(deviation) - @whole) - @rest) / F64(steps_per_unit)
 }
 
-fn newton_terms(knots: [F64; 4], temperature: F64) -> Terms {
-  first = temperature - knots[0]
-  second = first * (temperature - knots[1])
-  Terms { of: [1.0, first, second, second * (temperature - knots[2])] }
-}
-
-fn Terms.times(self, other: Terms) -> Terms {
-  var product = self
-  for k in 0..4 { product.of[k] *= other.of[k] }
-  product
-}
-
-fn Terms.dot(self, other: Terms) -> F64 {
-  [a, b, c, d] = (self * other).of
-  a + b + c + d
-}
-
-type NormalEquations { rows: [Terms; 4] = [zero; 4], right: Terms = zero }
-
-fn NormalEquations.add(edit self, terms: Terms, target: F64, count: F64) {
-  for k in 0..4 { @rows[k] += terms * (count * terms.of[k]) }
-  @right += terms * (count * target)
-}
-
-// Gaussian elimination. The matrix is positive definite, so it needs no pivoting.
-fn NormalEquations.solve(self) -> Terms {
-  var rows = @rows, right = @right
-  for k in 0..4 {
-    for below in k + 1..4 {
-      factor = rows[below].of[k] / rows[k].of[k]
-      rows[below] -= rows[k] * factor
-      right.of[below] -= right.of[k] * factor
+// Returns the coefficients of the powers of (temperature - center), in ppm and °C.
+pub fn Cubic.around(self, center: i16) -> List<F64> {
+  // Each pass is a synthetic division, which leaves one more coefficient as its remainder.
+  var shifted = @numerators
+  for done in 0..3 {
+    for k in reverse done..3 {
+      shifted[k] = shifted[k].add(shifted[k + 1].mul_int(Int(center) * steps_per_unit))
     }
   }
 
-  var solution = zero
-  for k in reverse 0..4 {
-    solution.of[k] = (right.of[k] - rows[k].dot(solution)) / rows[k].of[k]
+  unit = Integer.from_int(steps_per_unit)
+  List.filled_by(4, k => quotient(shifted[k].mul(unit.pow(k)), @denominator.mul(unit)))
+}
+
+pub type Turn = maximum | minimum
+pub data Turnover { turn: Turn, temperature: F64, deviation: F64 }
+
+// Returns the places where the slope, a1 + 2 a2 x + 3 a3 x^2, changes sign, coldest first.
+pub fn Cubic.turnovers(self) -> List<Turnover> {
+  (a1, a2, a3) = (@numerators[1], @numerators[2], @numerators[3])
+  if a3.is_zero() {
+    if a2.is_zero() { return [] }
+    return [@turnover(if a2.negative { :maximum } else { :minimum }, a1.neg(), a2.mul_int(2))]
   }
 
-  solution
+  discriminant = a2.mul(a2).sub(a1.mul(a3).mul_int(3))
+  if discriminant.sign() <= 0 { return [] }
+
+  // If a turnover is at a sample, the discriminant is a square, and this root is exact.
+  root = discriminant.magnitude.shl(2 * root_bits).sqrt().to_integer()
+  (middle, divisor) = (a2.neg().shl(root_bits), a3.mul_int(3).shl(root_bits))
+  maximum = @turnover(:maximum, middle.sub(root), divisor)
+  minimum = @turnover(:minimum, middle.add(root), divisor)
+  if a3.negative { [minimum, maximum] } else { [maximum, minimum] }
+}
+
+// The turnover is at x / divisor steps.
+fn Cubic.turnover(self, turn: Turn, x: Integer, divisor: Integer) -> Turnover {
+  var sum = Integer.from_int(0)
+  for k in 0..4 {
+    sum = sum.add(@numerators[k].mul(x.pow(k)).mul(divisor.pow(3 - k)))
+  }
+
+  Turnover {
+    turn,
+    temperature: quotient(x, divisor.mul_int(steps_per_unit)),
+    deviation: quotient(sum, @denominator.mul(divisor.pow(3)).mul_int(steps_per_unit)),
+  }
+}
+
+// Returns the nearest float. That's infinite for a turnover that's absurdly far from the sweep.
+fn quotient(dividend: Integer, divisor: Integer) -> F64 {
+  require not divisor.is_zero()
+
+  dividend.divide_to_float(divisor) else (F64(dividend.sign() * divisor.sign()) * F64.infinity())
 }

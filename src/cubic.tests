@@ -1,31 +1,26 @@
-import half { F16 }
-
-fn points_on(curve: fn(F64) -> F64) -> List<Point> {
+// Points at each degree from -40 to 85 °C, whose mean deviations are curve(t) / per ppm.
+fn points_on(per: Size, curve: fn(Int) -> Int) -> List<Point> {
   List.filled_by(126, i => Point {
-    temperature: F64(i - 40),
-    count: 1.0,
-    mean_deviation: curve(F64(i - 40)),
+    temperature: F16.from_f64(F64(i - 40)),
+    count: per,
+    total: i128(curve(i - 40)) * steps_per_unit,
   })
 }
 
 test "a cubic's own coefficients are found again" (a0: i8, a1: i8, a2: i8, a3: i8) {
-  expected = [F64(a0), F64(a1) * 1e-2, F64(a2) * 1e-4, F64(a3) * 1e-6]
-  curve = try fit(points_on(t => {
-    x = t - 25.0
-    expected[0] + expected[1] * x + expected[2] * x * x + expected[3] * x * x * x
+  curve = try fit(points_on(1_000_000, t => {
+    x = t - 25
+    1_000_000 * Int(a0) + 10_000 * Int(a1) * x + 100 * Int(a2) * x * x + Int(a3) * x * x * x
   }))
 
-  for k in 0..4 {
-    expect (curve.around(25.0).of[k] - expected[k]).abs() < 1e-12 * 0.01.powi(k)
-  }
+  expect curve.around(25) == [F64(a0), F64(a1) / 1e2, F64(a2) / 1e4, F64(a3) / 1e6]
 }
 
 test "a straight line has no bend at all" {
-  curve = try fit(points_on(t => 0.1 * t + 0.3))
-  expect curve.around(25.0).of[2..] == [0.0, 0.0]
+  expect (try fit(points_on(10, t => t + 3))).around(25) == [2.8, 0.1, 0.0, 0.0]
 }
 
-test "three temperatures aren't enough" { expect fit(points_on(t => t)[..3]) is none }
+test "three temperatures aren't enough" { expect fit(points_on(1, t => t)[..3]) is none }
 
 test "four points are met, however far apart they are" {
   temperatures = each(
@@ -35,94 +30,107 @@ test "four points are met, however far apart they are" {
     [65_408.0, 65_440.0, 65_472.0, 65_504.0],
   )
 
-  deviations = [3.0, -7.0, 11.0, 2.0]
-  counts = [1.0, 1e9, 1.0, 1.0]
+  deviations = [3.0, -7.0, 11.0, 2.0].map(ppm => F16.from_f64(ppm))
+  counts: [Size; 4] = [1, 1_000_000_000, 1, 1]
   points = List.filled_by(4, i => Point {
-    temperature: temperatures[i],
+    temperature: F16.from_f64(temperatures[i]),
     count: counts[i],
-    mean_deviation: deviations[i],
+    total: i128(counts[i]) * floats.steps(deviations[i]),
   })
 
   curve = try fit(points)
-  for i in 0..4 {
-    expect (curve.at(temperatures[i]) - deviations[i]).abs() < 1e-9
+  for i, point in points {
+    expect curve.at(floats.steps(point.temperature)).residual(deviations[i]) == 0.0
   }
 }
 
 // That's what makes a fit the least-squares one: no change of a coefficient would improve it.
-test "the residuals have no part of any cubic left in them" (rows: List<(u16, i16, u8)>) {
+test "the residuals have no part of any cubic left in them" (rows: List<(u16, Int, u32)>) {
   var points = List<Point>()
-  for (bits, deviation, repeats) in rows {
-    temperature = F64(F16.from_bits(bits).to_f32())
-    if temperature.is_finite() and points.all(point => point.temperature != temperature) {
-      points.push(Point { temperature, count: F64(repeats) + 1.0, mean_deviation: F64(deviation) })
+  for (bits, total, repeats) in rows {
+    temperature = F16.from_bits(bits)
+    is_new = points.all(point => floats.rank(point.temperature) != floats.rank(temperature))
+    if floats.value(temperature).is_finite() and is_new {
+      points.push(Point { temperature, count: Int(repeats) + 1, total })
     }
   }
 
   curve = fit(points) else return
+  expect curve.denominator.sign() == 1
   for power in 0..4 {
-    var left = 0.0, size = 0.0
+    var left = Integer.from_int(0)
     for point in points {
-      weight = point.count * point.temperature.powi(power)
-      left += weight * (point.mean_deviation - curve.at(point.temperature))
-      size += weight.abs() * 32_768.0
+      t = Integer.from_int(floats.steps(point.temperature))
+      var residuals = Integer.from_i128(point.total).mul(curve.denominator)
+      for k, numerator in curve.numerators {
+        residuals = residuals.sub(numerator.mul(t.pow(k)).mul_int(point.count))
+      }
+
+      left = left.add(residuals.mul(t.pow(power)))
     }
 
-    expect left.abs() <= 1e-10 * size
+    expect left.is_zero()
   }
 }
 
-fn turnovers_of(curve: fn(F64) -> F64) -> List<(Turn, F64, F64)> {
-  fitted = fit(points_on(curve)) else panic("there are enough points")
-  fitted.turnovers().map(it => (it.turn, it.temperature.round_to(6), it.deviation.round_to(6)))
+fn turnovers_of(per: Size, curve: fn(Int) -> Int) -> List<(Turn, F64, F64)> {
+  fitted = fit(points_on(per, curve)) else panic("there are enough points")
+  fitted.turnovers().map(it => (it.turn, it.temperature, it.deviation))
 }
 
 test "an AT cut turns over on each side of its inflection" {
-  expect turnovers_of(t => 1e-4 * (t - 26.0).powi(3) - 0.27 * (t - 26.0))
+  expect turnovers_of(10_000, t => (t - 26).pow(3) - 2700 * (t - 26))
     == [(:maximum, -4.0, 5.4), (:minimum, 56.0, -5.4)]
-  expect turnovers_of(t => -1e-4 * t.powi(3) + 3.0 * t)
+  expect turnovers_of(10_000, t => 30_000 * t - t.pow(3))
     == [(:minimum, -100.0, -200.0), (:maximum, 100.0, 200.0)]
 }
 
 test "a parabola turns over once" {
-  expect turnovers_of(t => 1.0 - 0.034 * (t - 25.0).powi(2)) == [(:maximum, 25.0, 1.0)]
-  expect turnovers_of(t => 0.034 * (t - 90.0).powi(2) - 2.0) == [(:minimum, 90.0, -2.0)]
+  expect turnovers_of(1000, t => 1000 - 34 * (t - 25).pow(2)) == [(:maximum, 25.0, 1.0)]
+  expect turnovers_of(1000, t => 34 * (t - 90).pow(2) - 2000) == [(:minimum, 90.0, -2.0)]
 }
 
 test "a curve that never falls has no turnover" (inflection: i8) {
-  expect turnovers_of(_ => 0.0).is_empty() and turnovers_of(_ => 0.7).is_empty()
-  expect turnovers_of(t => 0.3 * t).is_empty()
-  expect turnovers_of(t => 1e-4 * (t - F64(inflection)).powi(3)).is_empty()
-  expect turnovers_of(t => 1e-4 * (t - F64(inflection)).powi(3) + 0.1 * t).is_empty()
+  expect turnovers_of(1, _ => 0).is_empty() and turnovers_of(10, _ => 7).is_empty()
+  expect turnovers_of(10, t => 3 * t).is_empty()
+  expect turnovers_of(10_000, t => (t - inflection).pow(3)).is_empty()
+  expect turnovers_of(10_000, t => (t - inflection).pow(3) + 1000 * t).is_empty()
 }
 
-test "a shallow pair of turnovers isn't taken for rounding error" {
-  expect turnovers_of(t => 1e-4 * t.powi(3) - 3e-4 * t)
+test "a shallow pair of turnovers is found" {
+  expect turnovers_of(10_000, t => t.pow(3) - 3 * t)
     == [(:maximum, -1.0, 0.0002), (:minimum, 1.0, -0.0002)]
 }
 
-test "a tiny coefficient is shown if its term is more than rounding error" {
-  curve = try fit(points_on(t => 1000.0 + 1e-10 * (t - 25.0).powi(3)))
-  expect (curve.around(25.0).of[3] - 1e-10).abs() < 1e-15
+test "a tiny coefficient is kept beside a large one" {
+  curve = try fit(points_on(10_000_000_000, t => 10_000_000_000_000 + (t - 25).pow(3)))
+  expect curve.around(25) == [1000.0, 0.0, 0.0, 1e-10]
 }
 
-// The dips rely on this bound. The deviations differ by so little that terms are often left out.
-test "four points are met to within the curve's greatest error" {
+test "four points are met, however little their deviations differ" {
   for a in -6..=6 {
     for b in -6..=6 {
       for c in -6..=6 {
+        // The means are 1,000 ppm and a few sixteenths of a step.
+        sixteenths = [0, a, b, c]
         points = List.filled_by(4, i => Point {
-          temperature: [-40.0, 85.0, 20.0, 60.0][i],
-          count: 1.0,
-          mean_deviation: 1000.0 + 5e-9 * F64([0, a, b, c][i]),
+          temperature: F16.from_f64([-40.0, 85.0, 20.0, 60.0][i]),
+          count: 16,
+          total: 16 * 1000 * steps_per_unit + sixteenths[i],
         })
 
         curve = try fit(points)
-        expect curve.max_error() < 1e-7
-        for point in points {
-          expect (curve.at(point.temperature) - point.mean_deviation).abs() <= curve.max_error()
+        for i, point in points {
+          expect curve.at(floats.steps(point.temperature))
+            == Height { whole: 1000 * steps_per_unit, rest: F64(sixteenths[i]) / 16.0 }
         }
       }
     }
   }
+}
+
+test "a quotient that's too large for a float is infinite" {
+  huge = Integer.from_int(1).shl(1024)
+  expect quotient(huge, Integer.from_int(-1)) == -F64.infinity()
+  expect quotient(huge, huge.mul_int(4)) == 0.25
 }

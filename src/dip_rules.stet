@@ -14,7 +14,7 @@ spec fn rank_at(log: CounterLog, i: Int) -> Int {
 }
 
 // Record i's residual, or 0 if there's no such kept sample.
-spec fn residual_at(log: CounterLog, curve: Cubic, i: Int) -> F64 {
+spec fn residual_at(log: CounterLog, curve: Curve, i: Int) -> F64 {
   opaque
 
   if 0 <= i < log.size() and log.kept(i) is some(sample) {
@@ -24,15 +24,12 @@ spec fn residual_at(log: CounterLog, curve: Cubic, i: Int) -> F64 {
   }
 }
 
-// Whether a residual is past the threshold by more than the curve's own error.
-pub spec fn is_past(residual: F64, curve: Cubic, threshold: F64) -> Bool {
-  residual.abs() > threshold + curve.max_error()
-}
+pub spec fn is_past(residual: F64, threshold: F64) -> Bool { residual.abs() > threshold }
 
 // Whether each kept sample at one temperature is past the threshold.
-spec fn is_all_past(log: CounterLog, curve: Cubic, threshold: F64, rank: Int) -> Bool {
+spec fn is_all_past(log: CounterLog, curve: Curve, threshold: F64, rank: Int) -> Bool {
   every i in 0..log.size() {
-    if rank_at(log, i) == rank { is_past(residual_at(log, curve, i), curve, threshold) }
+    if rank_at(log, i) == rank { is_past(residual_at(log, curve, i), threshold) }
   }
 }
 
@@ -53,12 +50,12 @@ spec fn is_in_order(spans: [Span]) -> Bool {
   }
 }
 
-spec fn is_sound(span: Span, log: CounterLog, curve: Cubic, threshold: F64) -> Bool {
+spec fn is_sound(span: Span, log: CounterLog, curve: Curve, threshold: F64) -> Bool {
   span.coldest <= span.hottest
     and is_sampled(log, span.coldest)
     and is_sampled(log, span.hottest)
     and every i in 0..log.size() {
-      if is_inside(span, rank_at(log, i)) { is_past(residual_at(log, curve, i), curve, threshold) }
+      if is_inside(span, rank_at(log, i)) { is_past(residual_at(log, curve, i), threshold) }
     }
 }
 
@@ -67,7 +64,7 @@ spec fn is_on_side(span: Span, residual: F64) -> Bool {
 }
 
 // Whether no other sample at record i's temperature is farther from the curve.
-spec fn is_farthest(log: CounterLog, curve: Cubic, i: Int) -> Bool {
+spec fn is_farthest(log: CounterLog, curve: Curve, i: Int) -> Bool {
   every j in 0..log.size() {
     if rank_at(log, j) == rank_at(log, i) {
       residual_at(log, curve, j).abs() <= residual_at(log, curve, i).abs()
@@ -76,7 +73,7 @@ spec fn is_farthest(log: CounterLog, curve: Cubic, i: Int) -> Bool {
 }
 
 // Whether a farthest sample at one temperature is on the same side of the curve as a span's peak.
-spec fn takes_side(span: Span, log: CounterLog, curve: Cubic, rank: Int) -> Bool {
+spec fn takes_side(span: Span, log: CounterLog, curve: Curve, rank: Int) -> Bool {
   any i in 0..log.size() {
     rank_at(log, i) == rank
       and is_farthest(log, curve, i)
@@ -84,7 +81,7 @@ spec fn takes_side(span: Span, log: CounterLog, curve: Cubic, rank: Int) -> Bool
   }
 }
 
-spec fn has_its_peak(span: Span, log: CounterLog, curve: Cubic) -> Bool {
+spec fn has_its_peak(span: Span, log: CounterLog, curve: Curve) -> Bool {
   opaque
 
   peak = span.outliers
@@ -99,13 +96,13 @@ spec fn has_its_peak(span: Span, log: CounterLog, curve: Cubic) -> Bool {
 }
 
 // Whether a sample between two spans is within the threshold, or turns to the curve's other side.
-spec fn is_parted(a: Span, b: Span, log: CounterLog, curve: Cubic, threshold: F64) -> Bool {
+spec fn is_parted(a: Span, b: Span, log: CounterLog, curve: Curve, threshold: F64) -> Bool {
   opaque
 
   any i in 0..log.size() {
     residual = residual_at(log, curve, i)
     a.hottest < rank_at(log, i) < b.coldest
-      and (not is_past(residual, curve, threshold)
+      and (not is_past(residual, threshold)
         or (is_farthest(log, curve, i) and not is_on_side(a, residual)))
   }
 }
@@ -115,7 +112,7 @@ spec fn are_apart(
   colder: [Span],
   hotter: [Span],
   log: CounterLog,
-  curve: Cubic,
+  curve: Curve,
   threshold: F64,
 ) -> Bool {
   every a in colder {
@@ -134,11 +131,11 @@ spec fn count_between(log: CounterLog, from: Int, to: Int, done: Int) -> Int {
 }
 
 // How many of the first `done` records are kept, and are past the threshold.
-spec fn count_past(log: CounterLog, curve: Cubic, threshold: F64, done: Int) -> Int {
+spec fn count_past(log: CounterLog, curve: Curve, threshold: F64, done: Int) -> Int {
   if done <= 0 { return 0 }
   is_kept = rank_at(log, done - 1) >= 0
   count_past(log, curve, threshold, done - 1)
-    + Int(is_kept and is_past(residual_at(log, curve, done - 1), curve, threshold))
+    + Int(is_kept and is_past(residual_at(log, curve, done - 1), threshold))
 }
 
 spec fn has_its_count(span: Span, log: CounterLog) -> Bool {
@@ -154,7 +151,7 @@ spec fn is_narrow(span: Span, max_width: F64) -> Bool {
   degrees(span.hottest) - degrees(span.coldest) <= max_width
 }
 
-spec fn covers_only_excess(span: Span, log: CounterLog, curve: Cubic, threshold: F64) -> Bool {
+spec fn covers_only_excess(span: Span, log: CounterLog, curve: Curve, threshold: F64) -> Bool {
   opaque
 
   every i in 0..log.size() {

@@ -5,8 +5,7 @@
 // curve.
 part dip_rules, proofs/dips
 
-import ./cubic { Cubic }
-import ./fitting
+import ./fitting { Curve }
 import ./floats { Rank }
 import ./logs { CounterLog }
 import ./records { Record }
@@ -34,15 +33,9 @@ pub type Findings {
 }
   claim is_in_order(@dips) and is_in_order(@too_wide)
 
-// A residual that's exactly the threshold can be worked out as a little more, so it has to be past
-// by more than the curve's own error.
-pub fn exceeds(curve: Cubic, residual: F64, threshold: F64) -> Bool {
-  claim if result { residual.abs() > threshold }
+pub fn exceeds(residual: F64, threshold: F64) -> Bool { residual.abs() > threshold }
 
-  residual.abs() > threshold + curve.max_error()
-}
-
-pub fn find(log: CounterLog, curve: Cubic, limits: Limits) -> Findings {
+pub fn find(log: CounterLog, curve: Curve, limits: Limits) -> Findings {
   // A dip covers only kept samples whose residual exceeds the threshold. This is SPEC.md's rule,
   // with the temperatures as numbers and not ranks.
   claim every dip in result.dips { covers_only_excess(dip, log, curve, limits.threshold) }
@@ -128,7 +121,7 @@ pub fn Findings.dip_of(self, sample: Record) -> Size? {
 type Level = unsampled | within | over(Outliers)
 
 // Returns the level at each rank of temperature, and how many samples are past the threshold.
-fn measure(log: CounterLog, curve: Cubic, threshold: F64) -> (List<Level>, Size) {
+fn measure(log: CounterLog, curve: Curve, threshold: F64) -> (List<Level>, Size) {
   claim result.0.size == floats.rank_count
   claim result.1 == count_past(log, curve, threshold, log.size())
   claim every rank, level in result.0 { is_counted(level, log, rank, log.size()) }
@@ -146,7 +139,7 @@ fn measure(log: CounterLog, curve: Cubic, threshold: F64) -> (List<Level>, Size)
     sample = log.kept(index) else continue
     residual = fitting.residual(curve, sample)
     rank = floats.rank(sample.temperature)
-    if not exceeds(curve, residual, threshold) {
+    if not exceeds(residual, threshold) {
       levels[rank] = :within
       continue
     }

@@ -1,4 +1,4 @@
-import ./cubic { Point }
+import ./cubic
 import ./sample_logs
 
 // Returns each span as its ends, its number of samples and its peak.
@@ -15,9 +15,11 @@ fn plain(spans: [Span]) -> List<(F64, F64, Int, F64)> {
 
 // The curve is flat, so a deviation is its own residual.
 fn findings(rows: [(F64, F64)]) -> Findings {
-  points = List.filled_by(4, i => Point { temperature: F64(i), count: 1.0, mean_deviation: 0.0 })
-  flat = cubic.fit(points) else panic("there are enough points")
-  find(logs.decode(sample_logs.of_numbers(rows)), flat, Limits { threshold: 1.0, max_width: 2.0 })
+  zeros = sample_logs.of_numbers(List.filled_by(4, i => (F64(i), 0.0)))
+  flat = cubic.fit(fitting.points_of(logs.decode(zeros))) else panic("there are enough points")
+  bytes = sample_logs.of_numbers(rows)
+  log = logs.decode(bytes)
+  find(log, Curve(flat, fitting.points_of(log)), Limits { threshold: 1.0, max_width: 2.0 })
 }
 
 test "a residual that only equals the threshold is in no dip" {
@@ -116,11 +118,11 @@ test "on any cubic, a dip starts just past the threshold" (middle: i8, a: [Coeff
   t = F64(middle)
   cases: List<(F64, List<F64>)> = [
     (1.5, []),
-    (1.5 - 1e-8, [t]),
+    (1.5 - 1e-15, [t]),
     (1.0, [t]),
-    (1.0 - 1e-8, [t - 1.0, t, t + 1.0]),
+    (1.0 - 1e-15, [t - 1.0, t, t + 1.0]),
     (0.25, [t - 1.0, t, t + 1.0]),
-    (0.25 - 1e-8, [t - 2.0, t - 1.0, t, t + 1.0, t + 2.0]),
+    (0.25 - 1e-15, [t - 2.0, t - 1.0, t, t + 1.0, t + 2.0]),
   ]
 
   for (threshold, expected) in cases {
@@ -140,13 +142,12 @@ test "at uneven temperatures, a dip starts just past the threshold" (points: [(G
   }
 
   expect fitted_findings(rows, 0.5).over_count == 0
-  expect fitted_findings(rows, 0.5 - 2e-8).over_count == 8
+  expect fitted_findings(rows, 0.5 - 1e-15).over_count == 8
 }
 
 test "a curve that meets every sample has no dip, however small the threshold" {
   rows = each(
     [(-40.0, 0.3), (1.5, 7.0), (22.0, -0.1), (85.0, 11.0)],
-    // Here the fit leaves out a term that's tiny beside the first deviation.
     [(-65_408.0, -65_280.0), (-25.0, 0.0), (-6.12e-5, 6.104e-5), (-6.11e-5, 6.115e-5)],
   )
 

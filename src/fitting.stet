@@ -1,12 +1,30 @@
 // Fits the curve to a log's kept samples, and measures how far they are from it.
 import half { F16 }
-import ./cubic { Cubic, Point }
+import ./cubic { Cubic, Height, Point }
 import ./floats
 import ./logs { CounterLog }
 import ./records { Record }
 
+// A cubic, with its height at each rank of temperature that a log has a kept sample at. A height
+// takes big integers to work out, which would be too slow to do for each sample.
+pub type Curve { pub readonly cubic: Cubic, heights: List<Height?> }
+  where heights.size == floats.rank_count
+  claim every rank, height in @heights {
+    if height is some(it) { identical(it, @cubic.at(floats.steps(floats.of_rank(rank)))) }
+  }
+
+pub fn Curve.new(take polynomial: Cubic, points: [Point]) -> Curve {
+  var heights = List<Height?>.filled(floats.rank_count, none)
+  for point in points {
+    rank = floats.rank(point.temperature)
+    heights[rank] = polynomial.at(floats.steps(floats.of_rank(rank)))
+  }
+
+  Curve { cubic: polynomial, heights }
+}
+
 pub data Fit {
-  curve: Cubic,
+  curve: Curve,
   coldest: F16,
   hottest: F16,
   rms: F64,          // The root mean square of the residuals, in ppm.
@@ -16,24 +34,26 @@ pub data Fit {
 pub data Outlier { offset: Size, residual: F64 }
 
 // The measured deviation less the fitted one, in ppm.
-pub fn residual(curve: Cubic, sample: Record) -> F64 {
-  claim if records.is_finite(sample) { identical(result, named_residual(curve, sample)) }
+pub fn residual(curve: Curve, sample: Record) -> F64 {
+  claim identical(result, named_residual(curve, sample))
 
-  floats.value(sample.deviation) - curve.at(floats.value(sample.temperature))
+  height = curve.heights[floats.rank(sample.temperature)]
+    else panic("the curve was made for this sample's log")
+  height.residual(sample.deviation)
 }
 
 // The residual for claims, which is worked out from the numbers that the sample's bits name.
-pub spec fn named_residual(curve: Cubic, sample: Record) -> F64 {
+pub spec fn named_residual(curve: Curve, sample: Record) -> F64 {
   opaque
 
-  measured = floats.named_number(sample.deviation.bits())
-  measured - curve.at(floats.named_number(sample.temperature.bits()))
+  fitted = curve.cubic.at(floats.signed_steps(sample.temperature.bits()))
+  (F64(floats.signed_steps(sample.deviation.bits()) - fitted.whole) - fitted.rest) / 16_777_216.0
 }
 
 // Returns none unless there are kept samples at four or more temperatures.
 pub fn fit(log: CounterLog) -> Fit? {
   points = points_of(log)
-  curve = try cubic.fit(points)
+  curve = Curve(try cubic.fit(points), points)
 
   var squares = 0.0, largest: Outlier? = none
   for index in 0..log.size() {
@@ -46,36 +66,29 @@ pub fn fit(log: CounterLog) -> Fit? {
 
   Fit {
     curve,
-    coldest: F16.from_f64(points[0].temperature),
-    hottest: F16.from_f64(points[points.size - 1].temperature),
-    rms: (squares / points.sum(point => point.count)).sqrt(),
+    coldest: points[0].temperature,
+    hottest: points[points.size - 1].temperature,
+    rms: (squares / F64(points.sum(point => point.count))).sqrt(),
     largest: largest else panic("a log with a fit has a kept sample"),
   }
 }
 
-data Total { count: F64 = 0.0, deviation: F64 = 0.0 }
-
 // Returns a point for each sampled temperature, coldest first. However long the log is, that's
 // fewer than 65,536 points, and the cubic through them is the one through all the samples.
-fn points_of(log: CounterLog) -> List<Point> {
-  var totals = List.filled(floats.rank_count, Total {})
+pub fn points_of(log: CounterLog) -> List<Point> {
+  var points = List.filled_by(floats.rank_count, rank => Point {
+    temperature: floats.of_rank(rank),
+    count: 0,
+    total: 0,
+  })
+
   for index in 0..log.size() {
     sample = log.kept(index) else continue
-    edit total = totals[floats.rank(sample.temperature)]
-    total.count += 1.0
-    total.deviation += floats.value(sample.deviation)
+    edit point = points[floats.rank(sample.temperature)]
+    point.count += 1
+    point.total += floats.steps(sample.deviation)
   }
 
-  var points = List<Point>()
-  for rank, total in totals {
-    if total.count == 0.0 { continue }
-    temperature = floats.value(floats.of_rank(rank))
-    points.push(Point {
-      temperature,
-      count: total.count,
-      mean_deviation: total.deviation / total.count,
-    })
-  }
-
+  points.retain(point => point.count > 0)
   points
 }

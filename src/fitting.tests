@@ -16,7 +16,7 @@ test "rejected samples and the order of the records don't move the curve" (more:
   })
 
   (clean, dirty) = (try fit_of(rows), try fit_of(mixed))
-  expect dirty.curve.around(25.0) == clean.curve.around(25.0)
+  expect dirty.curve.cubic.around(25) == clean.curve.cubic.around(25)
   expect dirty.coldest == clean.coldest and dirty.hottest == clean.hottest
   expect (dirty.rms - clean.rms).abs() < 1e-12
 }

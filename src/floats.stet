@@ -47,12 +47,30 @@ spec fn named_steps(bits: u16) -> Int {
   if exponent == 0 { fraction } else { (1024 + fraction) << (exponent - 1) }
 }
 
+// The number that a finite pattern names, in steps.
+pub spec fn signed_steps(bits: u16) -> Int {
+  if bits >= 32_768 { -named_steps(bits) } else { named_steps(bits) }
+}
+
 // Returns the same number, with no rounding.
 pub fn value(x: F16) -> F64 {
   claim if is_finite(x.bits()) { identical(result, named_number(x.bits())) }
 
   proof conversion_is_exact(x.bits())
   F64(x.to_f32())
+}
+
+// Every finite float is a whole number of steps of 2^-24.
+pub const steps_per_unit = 1 << 24
+
+// Returns the same number in steps, so that sums and products of floats can be exact.
+pub fn steps(x: F16) -> Int {
+  claim result == signed_steps(x.bits())
+
+  exponent = Int(x.bits() >> 10 & 31)
+  fraction = Int(x.bits() & fraction_mask)
+  size = if exponent == 0 { fraction } else { (1024 + fraction) << (exponent - 1) }
+  if x.bits() >= 0x8000 { -size } else { size }
 }
 
 // A float's place among all of them in order of value. The two zeros share the middle one.
@@ -96,10 +114,7 @@ pub proof fn rank_keeps_the_number(x: F16) {
 pub fn add_exact(edit out: Text, x: F16, whole_width: Size) {
   require x.bits() & exponent_mask != exponent_mask
 
-  // Every finite number is a multiple of 2^-24.
-  exponent = Int(x.bits() >> 10 & 31)
-  fraction = Int(x.bits() & fraction_mask)
-  multiple = if exponent == 0 { fraction } else { (1024 + fraction) << (exponent - 1) }
+  multiple = steps(x).abs()
   whole = multiple >> 24
   is_negative = x.bits() >= 0x8000
   columns.add_spaces(edit out, whole_width - columns.digit_count(whole) - Int(is_negative))

@@ -8,7 +8,7 @@ import ./fitting { Fit }
 import ./logs { CounterLog }
 
 // The coefficients are given around this temperature in °C, as on a crystal's data sheet.
-const reference_temperature = 25.0
+const reference_temperature = 25
 
 // All that's worked out for a log that has a fit.
 pub data Analysis { fit: Fit, limits: Limits, findings: Findings }
@@ -36,11 +36,11 @@ pub fn summary(log: CounterLog, analysis: Analysis?) -> Text {
 fn add_fit(edit out: Text, fit: Fit) {
   out.add("\nfit from {exact(fit.coldest)} to {exact(fit.hottest)} C: ")
   out.add("ppm = a0 + a1 x + a2 x^2 + a3 x^3, with x = T - {reference_temperature}\n")
-  for power, coefficient in fit.curve.around(reference_temperature).of {
+  for power, coefficient in fit.curve.cubic.around(reference_temperature) {
     out.add("  a{power} = {printf.format_double(coefficient, 'e', 9).pad_start(16)}\n")
   }
 
-  turnovers = fit.curve.turnovers()
+  turnovers = fit.curve.cubic.turnovers()
   if turnovers.is_empty() { out.add("no turnover\n") }
   for it in turnovers {
     is_swept = floats.value(fit.coldest) <= it.temperature <= floats.value(fit.hottest)

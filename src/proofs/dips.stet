@@ -6,7 +6,7 @@ part of dips
 spec fn shows(
   level: Level,
   log: CounterLog,
-  curve: Cubic,
+  curve: Curve,
   threshold: F64,
   rank: Int,
   done: Int,
@@ -14,7 +14,7 @@ spec fn shows(
   match level {
     :unsampled => every i in 0..done { rank_at(log, i) != rank }
     :within => any i in 0..done {
-      rank_at(log, i) == rank and not is_past(residual_at(log, curve, i), curve, threshold)
+      rank_at(log, i) == rank and not is_past(residual_at(log, curve, i), threshold)
     }
     :over(outliers) => outliers.peak_index < done
       and rank_at(log, outliers.peak_index) == rank
@@ -22,7 +22,7 @@ spec fn shows(
       and not outliers.peak_residual.is_nan()
       and every i in 0..done {
         if rank_at(log, i) == rank {
-          is_past(residual_at(log, curve, i), curve, threshold)
+          is_past(residual_at(log, curve, i), threshold)
             and residual_at(log, curve, i).abs() <= outliers.peak_residual.abs()
         }
       }
@@ -46,7 +46,7 @@ spec fn total(levels: [Level], from: Int, to: Int) -> Int {
   total(levels, from, to - 1) + count_of(levels.get(to - 1) else :unsampled)
 }
 
-spec fn is_measured(levels: [Level], log: CounterLog, curve: Cubic, threshold: F64) -> Bool {
+spec fn is_measured(levels: [Level], log: CounterLog, curve: Curve, threshold: F64) -> Bool {
   levels.size == floats.rank_count
     and every rank, level in levels { shows(level, log, curve, threshold, rank, log.size()) }
 }
@@ -102,7 +102,7 @@ spec fn are_split(spans: [Span], levels: [Level]) -> Bool {
   }
 }
 
-proof fn record_at(log: CounterLog, curve: Cubic, i: Int) {
+proof fn record_at(log: CounterLog, curve: Curve, i: Int) {
   require 0 <= i < log.size()
   claim if log.kept(i) is some(sample) {
     rank_at(log, i) == floats.rank(sample.temperature)
@@ -116,14 +116,14 @@ proof fn joined_is_sound(
   span: Span,
   levels: [Level],
   log: CounterLog,
-  curve: Cubic,
+  curve: Curve,
   threshold: F64,
 ) {
   require is_measured(levels, log, curve, threshold), is_joined(span, levels)
   claim is_sound(span, log, curve, threshold)
 
   prove every i in 0..log.size() {
-    if is_inside(span, rank_at(log, i)) { is_past(residual_at(log, curve, i), curve, threshold) }
+    if is_inside(span, rank_at(log, i)) { is_past(residual_at(log, curve, i), threshold) }
   } by {
     prove shows(levels[rank_at(log, i)], log, curve, threshold, rank_at(log, i), log.size())
   }
@@ -133,7 +133,7 @@ proof fn joined_has_its_peak(
   span: Span,
   levels: [Level],
   log: CounterLog,
-  curve: Cubic,
+  curve: Curve,
   threshold: F64,
 ) {
   require is_measured(levels, log, curve, threshold)
@@ -154,7 +154,7 @@ proof fn joined_are_apart(
   spans: [Span],
   levels: [Level],
   log: CounterLog,
-  curve: Cubic,
+  curve: Curve,
   threshold: F64,
 ) {
   require is_measured(levels, log, curve, threshold), is_in_order(spans), are_split(spans, levels)
@@ -183,7 +183,7 @@ proof fn level_parts(
   level: Level,
   rank: Int,
   log: CounterLog,
-  curve: Cubic,
+  curve: Curve,
   threshold: F64,
 ) {
   require shows(level, log, curve, threshold, rank, log.size()), a.hottest < rank < b.coldest
@@ -213,12 +213,12 @@ proof fn counts_add_up(log: CounterLog, from: Int, middle: Int, to: Int, done: I
 }
 
 // A sampled temperature is a number, so its rank compares with others as the number does.
-proof fn sampled_is_finite(log: CounterLog, curve: Cubic, rank: Rank) {
+proof fn sampled_is_finite(log: CounterLog, curve: Curve, rank: Rank) {
   require is_sampled(log, rank)
   claim floats.is_finite(floats.of_rank(rank).bits())
 }
 
-proof fn sound_in_degrees(span: Span, log: CounterLog, curve: Cubic, limits: Limits) {
+proof fn sound_in_degrees(span: Span, log: CounterLog, curve: Curve, limits: Limits) {
   require is_sound(span, log, curve, limits.threshold)
   claim covers_only_excess(span, log, curve, limits.threshold)
   claim is_narrow(span, limits.max_width) == (span.width() <= limits.max_width)
@@ -236,7 +236,7 @@ proof fn sound_in_degrees(span: Span, log: CounterLog, curve: Cubic, limits: Lim
     if log.kept(i) is some(sample) {
       floats.ranks_are_in_order(floats.of_rank(span.coldest), sample.temperature)
       floats.ranks_are_in_order(sample.temperature, floats.of_rank(span.hottest))
-      prove exceeds(curve, residual_at(log, curve, i), limits.threshold)
+      prove exceeds(residual_at(log, curve, i), limits.threshold)
     }
   }
 }
