@@ -14,26 +14,10 @@ from decimal import Decimal
 from fractions import Fraction
 from itertools import groupby
 
+from least_squares import exact_fit, height
+
 HEADER = b"FCL1" + struct.pack("<II", 7, 10_000_000)
 Sample = namedtuple("Sample", "t residual repeats offset")
-
-
-def exact_fit(log):
-    """The least-squares coefficients of the powers of (T - 25)."""
-    rows = [
-        [sum(n * (t - 25) ** (j + k) for t, _, n in log) for k in range(4)]
-        + [sum(n * (t - 25) ** j * ppm for t, ppm, n in log)]
-        for j in range(4)
-    ]
-    for k in range(4):
-        rows[k] = [x / rows[k][k] for x in rows[k]]
-        for j in set(range(4)) - {k}:
-            rows[j] = [x - rows[j][k] * y for x, y in zip(rows[j], rows[k])]
-    return [row[4] for row in rows]
-
-
-def height(a, t):
-    return sum(a[k] * (t - 25) ** k for k in range(4))
 
 
 def turnovers(a):

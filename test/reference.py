@@ -8,6 +8,8 @@ import struct
 import subprocess
 from fractions import Fraction
 
+from least_squares import exact_fit, height
+
 HEADER = b"FCL1" + struct.pack("<II", 7, 10_000_000)
 
 
@@ -42,26 +44,12 @@ def decode(records, *options):
     return summary, kept
 
 
-def exact_fit(kept):
-    rows = [
-        [sum((t - 25) ** (j + k) for t, *_ in kept) for k in range(4)]
-        + [sum((t - 25) ** j * ppm for t, ppm, *_ in kept)]
-        for j in range(4)
-    ]
-    for k in range(4):
-        rows[k] = [x / rows[k][k] for x in rows[k]]
-        for j in set(range(4)) - {k}:
-            rows[j] = [x - rows[j][k] * y for x, y in zip(rows[j], rows[k])]
-    return [row[4] for row in rows]
-
-
 def check_sweep(records):
     """Checks the fit and the dips, and returns how many dips there were."""
     summary, kept = decode(records)
-    a = exact_fit(kept)
+    a = exact_fit([(t, ppm, 1) for t, ppm, *_ in kept])
     for k in range(4):
-        shown = Fraction(re.search(rf"a{k} = +(\S+)", summary)[1])
-        assert abs(shown - a[k]) <= abs(a[k]) * 1e-8, (k, shown, float(a[k]))
+        assert re.search(rf"a{k} = +(\S+)", summary)[1] == f"{float(a[k]):.9e}", (k, summary)
 
     turnovers = [Fraction(t) - 25 for t in re.findall(r"turnover at (\S+)", summary)]
     assert len(turnovers) == (2 if a[2] ** 2 > 3 * a[1] * a[3] else 0)
@@ -72,7 +60,7 @@ def check_sweep(records):
     dips = re.findall(r"(dip \d+): (\S+) to (\S+) C, (\d+) sample", summary)
     squares = 0
     for t, ppm, shown, mark in kept:
-        residual = ppm - sum(a[k] * (t - 25) ** k for k in range(4))
+        residual = ppm - height(a, t)
         squares += float(residual) ** 2
         assert abs(shown - residual) < 0.000051
         covering = [name for name, low, high, _ in dips if Fraction(low) <= t <= Fraction(high)]
@@ -103,14 +91,13 @@ def sweep(rng):
 def check_edges(records):
     """Puts the threshold on each exact residual in turn, and then just under it."""
     _, kept = decode(records)
-    a = exact_fit(kept)
-    margin = max(abs(ppm) for _, ppm, *_ in kept) / 10**10
+    a = exact_fit([(t, ppm, 1) for t, ppm, *_ in kept])
     for i, (t, ppm, *_) in enumerate(kept):
-        size = abs(ppm - sum(a[k] * (t - 25) ** k for k in range(4)))
+        size = abs(ppm - height(a, t))
         at_edge = float(size) if float(size) >= size > 0 else math.nextafter(float(size), math.inf)
         assert not decode(records, "-t", repr(at_edge))[1][i][3], (records, i)
-        if size > 2 * margin > 0:
-            assert decode(records, "-t", repr(float(size - margin)))[1][i][3], (records, i)
+        if size > 0:
+            assert decode(records, "-t", repr(float(size) * (1 - 1e-15)))[1][i][3], (records, i)
 
 
 def odd_records(rng):
