@@ -162,6 +162,20 @@ test "a tie between the two sides goes to the first sample, whatever the curve" 
   })
 }
 
+test "a residual of just a decimal threshold isn't past it" with scenarios {
+  // At each temperature, nine samples are 0.3 ppm under the curve and one is 2.7 ppm over it. No
+  // float is either of those numbers.
+  rows = [(-40.0, -11.0), (3.0, 5.0), (50.0, -5.0), (85.0, 4.0)].flat_map(
+    ((t, ppm)) => List.filled(9, (t, ppm)) + [(t, ppm + 3.0)]
+  )
+  with_log(sample_logs.of_numbers(rows), () => {
+    expect run_command("log -s -t 2.7").stdout.ends_with(": 0 in dips, 0 elsewhere\n")
+    expect run_command("log -s -t 0.3").stdout.ends_with(": 0 in dips, 4 elsewhere\n")
+    expect run_command("log -s -t 0.299999999999999").stdout
+      .ends_with(": 0 in dips, 40 elsewhere\n")
+  })
+}
+
 test "the options set how large and how narrow a dip is" with scenarios {
   with_log(sweep_with_dips(), () => {
     report = run_command("log --threshold 3.2 --max-width 1.5").stdout
