@@ -42,14 +42,15 @@ it kept and threw out, fits the crystal's cubic curve, and flags activity dips.
 
 Give `-` as the log to read standard input. Temperatures and deviations are printed with all their
 digits, and a residual is the measured deviation less the fitted one. `kept over` marks a sample
-that's past the threshold but in no dip.
+that's past the threshold but in no dip. The fit is worked out exactly, and only its results are
+rounded, to 64-bit floats.
 
 The exit code is 0 for a whole report, with or without dips. It's 1 if the report was printed but the
 log has a truncated tail or too few samples to fit, 2 for a wrong option or a file that can't be read
-as a log, and 3 if output was lost.
+as a log, and 3 if output was lost. A closed pipe, as after `| head`, ends it quietly with 141.
 
 The log is held in memory, at about 7 bytes a record. On one core, a summary takes about 15 ns a
-record, and the full listing about 75 ns.
+record, and the full listing about 75 ns. The fit adds about 3 µs for each different temperature.
 
 ## The log
 Numbers are little-endian, and floats are IEEE 754 binary16.
@@ -90,21 +91,20 @@ The row for a record:
   Nth dip, and `kept over` the others that are past the threshold.
 
 ## Where the proofs stop
-- They hold for any curve, and say nothing of whether it's the right one. A residual is the exact
-  deviation less the curve's value at the exact temperature, as worked out in 64-bit floats.
-- "Past the threshold" means past by more than the curve's bound on its own error, so that rounding
-  can't make a dip. That the bound is large enough, and under 1e-10 of the largest deviation, is only
-  tested.
+- They hold for any curve, and say nothing of whether it's the right one. A residual is the sample's
+  exact deviation less the curve's height at its exact temperature, rounded to a 64-bit float. Working
+  out that height is only tested.
 - They end at the list of spans and at one row. Passing the options, the curve and the spans from
   one step to the next, printing every row, and writing the summary are only tested.
 - Apart from the decoding, they're about calls that return. Indexes and sums that aren't proved safe
-  are checked at run time, and so is the size of a printed residual.
+  are checked at run time, and so are the sizes of the curve and of a printed residual.
 
 ## What's only tested
 - That a kept value is printed exactly. This is tested on every finite bit pattern.
 - The fit, the turnovers and the residuals, against hand-worked cases and a fit in exact fractions.
-- That a sample whose exact residual is just the threshold isn't marked, and one a little past it
-  is, on bent curves and on temperatures that crowd together or lie far apart.
-- Which sample is the peak when several tie, against a brute-force model.
+  That includes crowded temperatures, stray records and soaks of millions of samples.
+- That a sample whose exact residual is just the threshold isn't marked, and one that's past it by a
+  part in 10^15 is.
+- Which sample is the peak when several tie, and which side a tie takes, on flat and bent curves.
 - The summary's text, a row's flags and residual, and the exit codes, on logs of up to ten million
   records.
