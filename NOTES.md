@@ -21,8 +21,8 @@
   least count or width.
 - **Should a dip be left out of the fit?** We say no: the fit is plain least squares over every kept
   sample, so it doesn't depend on the threshold. A dip then shifts the turnovers a little, and a deep
-  one can pull the curve far enough that other spans are reported. A 40 ppm dip at 50 °C adds a dip at
-  each end of a sweep from -40 to 85 °C. The alternative is to fit again without the dips.
+  one can pull the curve far enough that other spans are reported. A 40 ppm dip at 50 °C adds a dip
+  at each end of a sweep from -40 to 85 °C. The alternative is to fit again without the dips.
 - **Should an impossible reading be left out of the fit?** SPEC.md keeps every normal float, so we
   fit them all. One record at 6,400 °C among 250 good ones ruins the turnovers and hides a 4 ppm dip.
   The report then has 0 dips, a large rms and wide spans, and the exit code is 0. The alternative is
@@ -46,6 +46,8 @@
 - Of a span's samples that tie for its peak, the coldest is named, and then the first in the log.
 - A single sample can be a dip, of width 0, and so can a narrow span at either end of the sweep.
 - A span's width runs from its coldest sample to its hottest, however far apart the samples are.
+- Residuals and the threshold are compared as 64-bit floats, so two that agree to about 16 digits
+  count as equal.
 - Both zeros are kept, and are one temperature.
 - Every turnover of the curve is reported, however shallow it is or far from the sweep. One that's at
   the coldest or the hottest sample is inside the sweep.

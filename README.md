@@ -42,12 +42,13 @@ it kept and threw out, fits the crystal's cubic curve, and flags activity dips.
 
 Give `-` as the log to read standard input. Temperatures and deviations are printed with all their
 digits, and a residual is the measured deviation less the fitted one. `kept over` marks a sample
-that's past the threshold but in no dip. The fit is worked out exactly, and only its results are
-rounded, to 64-bit floats.
+that's past the threshold but in no dip. The fit is worked out exactly, and only its
+results are rounded, to 64-bit floats.
 
 The exit code is 0 for a whole report, with or without dips. It's 1 if the report was printed but the
 log has a truncated tail or too few samples to fit, 2 for a wrong option or a file that can't be read
-as a log, and 3 if output was lost. A closed pipe, as after `| head`, ends it quietly with 141.
+as a log, and 3 if output was lost.
+A closed pipe, as after `| head`, ends it quietly with 141.
 
 The log is held in memory, at about 7 bytes a record. On one core, a summary takes about 15 ns a
 record, and the full listing about 75 ns. The fit adds about 3 µs for each different temperature.
