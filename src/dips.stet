@@ -131,8 +131,10 @@ fn measure(log: CounterLog, curve: Curve, threshold: F64) -> (List<Level>, Size)
   for index in 0..log.size() {
     invariant over_count == count_past(log, curve, threshold, index)
 
-    // Each level sums up the records that have been read so far.
+    // Each level has the count of the records that have been read so far,
     invariant every r, level in levels { is_counted(level, log, r, index) }
+
+    // and says whether they're all past the threshold, and which is farthest.
     invariant every r, level in levels { shows(level, log, curve, threshold, r, index) }
 
     proof record_at(log, curve, index)
