@@ -1,32 +1,7 @@
 # Notes
 
 ## Open questions
-- **What is in the header?** SPEC.md says only that it's short. The layout in README.md, its byte
-  order and the choice of IEEE 754 binary16 are ours. It has no record count, so a log that was cut
-  exactly between two records looks whole. And if two logs are joined, the second header is read as
-  two records, which can be flagged as dips. A count in the header would show both.
-- **Does a rejected sample split a dip?** We say no. It's thrown out before dips are looked for, so
-  no dip counts it, and the kept samples on either side of it belong to one dip. Its temperatures
-  may therefore take in rejected samples, as in README.md's example. If SPEC.md's "covers only kept
-  samples" forbids that, a dip would have to end at each one.
-- **What if the samples at one temperature disagree?** A dip is a span of temperatures, and may cover
-  only samples past the threshold. So one sample within the threshold keeps its temperature out of
-  every dip, wherever it is in the log. The others are still marked and counted. A log that sweeps
-  up and back down, with a dip on one pass only, shows such samples and may show no dip. The
-  alternative is to search each pass by itself.
-- **How large and how narrow is a dip?** SPEC.md gives no numbers. The defaults, more than 1 ppm on
-  either side of the curve and at most 5 °C wide, are ours.
-- **Should a dip need several samples?** We say no. On a dense, noisy sweep, one noisy sample can
-  then be a dip, and the ragged edge of a span that's too wide can be several. The alternative is a
-  least count or width.
-- **Should a dip be left out of the fit?** We say no: the fit is plain least squares over every kept
-  sample, so it doesn't depend on the threshold. A dip then shifts the turnovers a little, and a deep
-  one can pull the curve far enough that other spans are reported. A 40 ppm dip at 50 °C adds a dip
-  at each end of a sweep from -40 to 85 °C. The alternative is to fit again without the dips.
-- **Should an impossible reading be left out of the fit?** SPEC.md keeps every normal float, so we
-  fit them all. One record at 6,400 °C among 250 good ones ruins the turnovers and hides a 4 ppm dip.
-  The report then has 0 dips, a large rms and wide spans, and the exit code is 0. The alternative is
-  an option for the range of temperatures to fit.
+None.
 
 ## Rules that must always hold
 1. A sample is thrown out exactly when one of its two floats has an all-ones exponent or is subnormal.
@@ -34,12 +9,24 @@
 3. Record i is read from, and reported at, the header's size plus six times i.
 4. A truncated tail is reported, and never decoded.
 5. A flagged dip covers only kept samples whose residual exceeds the threshold.
-6. No narrow span of such samples goes unflagged.
-7. The curve is the least-squares cubic through the kept samples, and nothing else moves it.
+6. No narrow span of such samples in range goes unflagged. Without `--range`, every kept sample is
+   in range.
+7. The curve is the least-squares cubic through the samples in range, and nothing else moves it.
+   With `--refit`, it's the one through exactly those that aren't past the threshold from it. So the
+   number left out is the number in dips plus the number elsewhere.
 8. Rounding in the fit decides nothing: not a tie, a turnover or which side of the threshold a
    sample is on.
+9. A sample outside the range moves no curve, residual or span.
+10. Neither `--range` nor `--refit` changes which samples are kept or rejected, or their values or
+    offsets.
 
 ## Other rules that a user would notice
+- The header has no record count. So a log that's cut between two records looks whole, and if two
+  logs are joined, the second header is read as two records.
+- A rejected sample doesn't split a dip, and isn't counted in it.
+- One sample within the threshold keeps its temperature out of every span, wherever it is in the
+  log. The others there are still marked and counted. So a dip on only one pass of a sweep that goes
+  up and back down may not be flagged.
 - A span ends where the residual changes sign, so an S-shaped dip is flagged as two. A temperature
   with samples past the threshold on both sides takes the side of its largest residual, or of
   the first in the log if they tie.
@@ -51,3 +38,12 @@
 - Both zeros are kept, and are one temperature.
 - Every turnover of the curve is reported, however shallow it is or far from the sweep. One that's at
   the coldest or the hottest sample is inside the sweep.
+- The range's line comes after the count of records and any truncated tail, even if no sample is
+  outside. It doesn't count rejected samples, and a sample outside is `kept outside` even with no fit.
+- LOW and HIGH are read as 64-bit floats, and compared with a sample's exact temperature. So
+  `--range 0.1:5` leaves out a reading of 0.0999755859375, the counter's nearest to 0.1.
+- A refit judges each sample by itself, even if others share its temperature. It goes on if a round
+  takes exactly half of the samples in range.
+- If there's no plain fit, `--refit` changes nothing in the report.
+- A sample that a refit leaves out gets its residual however large that is. It's printed in full,
+  with no exponent, though only its first 15 digits or so mean anything.
