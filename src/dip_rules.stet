@@ -1,23 +1,24 @@
 // The terms that the claims about dips use. They go by the log's records, and share no code with
-// the search except `floats.rank` and `floats.of_rank`, which have their own claims, and the curve.
+// the search except `in_range`, `floats.rank` and `floats.of_rank`, which have their own claims,
+// and the curve.
 part of dips
 
-// The rank of record i's temperature, or -1 if there's no such kept sample.
+// The rank of record i's temperature, or -1 if there's no such sample in range.
 spec fn rank_at(log: CounterLog, i: Int) -> Int {
   opaque
 
-  if 0 <= i < log.size() and log.kept(i) is some(sample) {
+  if 0 <= i < log.size() and log.in_range(i) is some(sample) {
     floats.rank(sample.temperature)
   } else {
     -1
   }
 }
 
-// Record i's residual, or 0 if there's no such kept sample.
+// Record i's residual, or 0 if there's no such sample in range.
 spec fn residual_at(log: CounterLog, curve: Curve, i: Int) -> F64 {
   opaque
 
-  if 0 <= i < log.size() and log.kept(i) is some(sample) {
+  if 0 <= i < log.size() and log.in_range(i) is some(sample) {
     fitting.named_residual(curve, sample)
   } else {
     0.0
@@ -124,18 +125,18 @@ spec fn are_apart(
   }
 }
 
-// How many of the first `done` records are kept, and have a rank in `from..to`.
+// How many of the first `done` records are in range, and have a rank in `from..to`.
 spec fn count_between(log: CounterLog, from: Int, to: Int, done: Int) -> Int {
   if done <= 0 { return 0 }
   count_between(log, from, to, done - 1) + Int(from <= rank_at(log, done - 1) < to)
 }
 
-// How many of the first `done` records are kept, and are past the threshold.
+// How many of the first `done` records are in range, and are past the threshold.
 spec fn count_past(log: CounterLog, curve: Curve, threshold: F64, done: Int) -> Int {
   if done <= 0 { return 0 }
-  is_kept = rank_at(log, done - 1) >= 0
+  is_in_range = rank_at(log, done - 1) >= 0
   count_past(log, curve, threshold, done - 1)
-    + Int(is_kept and is_past(residual_at(log, curve, done - 1), threshold))
+    + Int(is_in_range and is_past(residual_at(log, curve, done - 1), threshold))
 }
 
 spec fn has_its_count(span: Span, log: CounterLog) -> Bool {

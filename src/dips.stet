@@ -3,6 +3,9 @@
 // The search goes by temperature and not by position in the log, since an oven's readings repeat
 // and jitter. A run of neighboring records could span the temperature of a sample that's on the
 // curve.
+//
+// Only the samples in range are looked at. A span lies between two of them, so every kept sample
+// that it covers is in range too.
 part dip_rules, proofs/dips
 
 import ./fitting { Curve }
@@ -29,7 +32,8 @@ pub data Span { coldest: Rank, hottest: Rank, outliers: Outliers }
 pub type Findings {
   pub readonly dips: List<Span>,
   pub readonly too_wide: List<Span>,
-  pub readonly over_count: Size,  // All the samples that are past the threshold, in a span or not.
+  // All those in range that are past the threshold, in a span or not.
+  pub readonly over_count: Size,
 }
   claim is_in_order(@dips) and is_in_order(@too_wide)
 
@@ -44,7 +48,7 @@ pub fn find(log: CounterLog, curve: Curve, limits: Limits) -> Findings {
   claim every span in result.dips { is_sound(span, log, curve, limits.threshold) }
   claim every span in result.too_wide { is_sound(span, log, curve, limits.threshold) }
 
-  // Wherever there are kept samples and all are past it, the engineer is told.
+  // Wherever there are samples in range and all are past it, the engineer is told.
   claim every i in 0..log.size() {
     if rank_at(log, i) >= 0 and is_all_past(log, curve, limits.threshold, rank_at(log, i)) {
       is_covered(result.dips, rank_at(log, i)) or is_covered(result.too_wide, rank_at(log, i))
@@ -66,7 +70,7 @@ pub fn find(log: CounterLog, curve: Curve, limits: Limits) -> Findings {
     every span in result.too_wide { dip.hottest < span.coldest or span.hottest < dip.coldest }
   }
 
-  // The counts are those of the kept samples.
+  // The counts are those of the samples in range.
   claim every span in result.dips { has_its_count(span, log) }
   claim every span in result.too_wide { has_its_count(span, log) }
   claim result.over_count == count_past(log, curve, limits.threshold, log.size())
@@ -138,7 +142,7 @@ fn measure(log: CounterLog, curve: Curve, threshold: F64) -> (List<Level>, Size)
     invariant every r, level in levels { shows(level, log, curve, threshold, r, index) }
 
     proof record_at(log, curve, index)
-    sample = log.kept(index) else continue
+    sample = log.in_range(index) else continue
     residual = fitting.residual(curve, sample)
     rank = floats.rank(sample.temperature)
     if not exceeds(residual, threshold) {

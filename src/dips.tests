@@ -1,4 +1,5 @@
 import ./cubic
+import ./ranges { Range }
 import ./sample_logs
 
 // Returns each span as its ends, its number of samples and its peak.
@@ -153,4 +154,18 @@ test "a curve that meets every sample has no dip, however small the threshold" {
 
   found = fitted_findings(rows, 1e-30)
   expect found.dips.is_empty() and found.over_count == 0
+}
+
+test "samples outside the range move no curve, residual or span" (
+  more: List<(Degrees, Deviation)>,
+  strays: List<(i16, i16)>,
+) {
+  inside = around_cubic(3, [0, 0, 0, 0]) + more.map(((t, ppm)) => (F64(t), F64(ppm)))
+  outside = strays.filter(((t, _)) => not (-5 <= t <= 5)).map(((t, ppm)) => (F64(t), F64(ppm)))
+  (alone, with_strays) = (sample_logs.of_numbers(inside), sample_logs.of_numbers(inside + outside))
+  (clean, cut) = (logs.decode(alone), logs.decode(with_strays, Range { low: -5.0, high: 5.0 }))
+  (wanted, got) = (try fitting.fit(clean), try fitting.fit(cut))
+  limits = Limits { threshold: 1.0, max_width: 2.0 }
+  expect got == wanted and find(cut, got.curve, limits) == find(clean, wanted.curve, limits)
+  expect cut.outside_count() == outside.size
 }

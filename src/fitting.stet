@@ -1,12 +1,12 @@
-// Fits the curve to a log's kept samples, and measures how far they are from it.
+// Fits the curve to a log's samples in range, and measures how far they are from it.
 import half { F16 }
 import ./cubic { Cubic, Height, Point }
 import ./floats
 import ./logs { CounterLog }
 import ./records { Record }
 
-// A cubic, with its height at each rank of temperature that a log has a kept sample at. A height
-// takes big integers to work out, which would be too slow to do for each sample.
+// A cubic, with its height at each rank of temperature that a log has a sample in range at. A
+// height takes big integers to work out, which would be too slow to do for each sample.
 pub type Curve { pub readonly cubic: Cubic, heights: List<Height?> }
   where heights.size == floats.rank_count
   claim every rank, height in @heights {
@@ -50,14 +50,14 @@ pub spec fn named_residual(curve: Curve, sample: Record) -> F64 {
   (F64(floats.signed_steps(sample.deviation.bits()) - fitted.whole) - fitted.rest) / 16_777_216.0
 }
 
-// Returns none unless there are kept samples at four or more temperatures.
+// Returns none unless there are samples in range at four or more temperatures.
 pub fn fit(log: CounterLog) -> Fit? {
   points = points_of(log)
   curve = Curve(try cubic.fit(points), points)
 
   var squares = 0.0, largest: Outlier? = none
   for index in 0..log.size() {
-    sample = log.kept(index) else continue
+    sample = log.in_range(index) else continue
     distance = residual(curve, sample)
     squares += distance * distance
     if largest is some(known) and known.residual.abs() >= distance.abs() { continue }
@@ -69,11 +69,11 @@ pub fn fit(log: CounterLog) -> Fit? {
     coldest: points[0].temperature,
     hottest: points[points.size - 1].temperature,
     rms: (squares / F64(points.sum(point => point.count))).sqrt(),
-    largest: largest else panic("a log with a fit has a kept sample"),
+    largest: largest else panic("a log with a fit has a sample in range"),
   }
 }
 
-// Returns a point for each sampled temperature, coldest first. However long the log is, that's
+// Returns a point for each temperature in range, coldest first. However long the log is, that's
 // fewer than 65,536 points, and the cubic through them is the one through all the samples.
 pub fn points_of(log: CounterLog) -> List<Point> {
   var points = List.filled_by(floats.rank_count, rank => Point {
@@ -83,7 +83,7 @@ pub fn points_of(log: CounterLog) -> List<Point> {
   })
 
   for index in 0..log.size() {
-    sample = log.kept(index) else continue
+    sample = log.in_range(index) else continue
     edit point = points[floats.rank(sample.temperature)]
     point.count += 1
     point.total += floats.steps(sample.deviation)

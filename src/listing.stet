@@ -49,6 +49,8 @@ pub fn Listing.add_row(
   out.push(' ')
   if log.rejected[index] {
     out.add("{no_residual}  rejected\n")
+  } else if log.in_range(index) is none {
+    out.add("{no_residual}  kept outside\n")
   } else if analysis is some(found) {
     add_residual_and_status(edit out, found, record)
   } else {
@@ -72,6 +74,8 @@ spec fn status(log: CounterLog, analysis: Analysis?, index: Size) -> [u8] {
   require index < log.size()
 
   sample = log.kept(index) else return "  rejected\n".bytes
+  if log.is_outside(index) { return "  kept outside\n".bytes }
+
   found = analysis else return "  kept\n".bytes
   fitted_status(found, sample)
 }

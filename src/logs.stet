@@ -4,6 +4,8 @@
 //   4 bytes       the crystal's serial number
 //   4 bytes       its nominal frequency in hertz
 //   6 bytes each  records: the deviation in ppm, the temperature in °C and a word of flags
+import ./floats
+import ./ranges { Range }
 import ./records { Record, record_size }
 
 const magic = "FCL1"
@@ -28,14 +30,15 @@ pub type CounterLog {
   pub readonly nominal_hz: u32,
   pub readonly bytes: [u8],
   pub readonly rejected: List<Bool>,  // One for each whole record.
+  pub readonly range: Range?,         // If it's none, every kept sample is in range.
 }
   claim @bytes.size >= 12 and @rejected.size == (@bytes.size - 12) / 6
   claim every i in 0..@rejected.size { @rejected[i] == records.must_reject(@bytes, 12 + 6 * i) }
 
-pub fn decode(bytes: [u8]) -> CounterLog {
+pub fn decode(bytes: [u8], range: Range? = none) -> CounterLog {
   claim never panics
   claim succeeds == (bytes.size >= 12 and bytes[..4] == "FCL1".bytes)
-  claim if succeeds { result.bytes == bytes }
+  claim if succeeds { result.bytes == bytes and identical(result.range, range) }
   claim if succeeds {
     result.serial == bytes.load_le32(4) and result.nominal_hz == bytes.load_le32(8)
   }
@@ -48,6 +51,7 @@ pub fn decode(bytes: [u8]) -> CounterLog {
     nominal_hz: bytes.load_le32(8),
     bytes,
     rejected: records.classify(bytes[header_size..]),
+    range,
   }
 }
 
@@ -78,6 +82,35 @@ pub fn CounterLog.kept(self, index: Size) -> Record? {
   claim if result is some(record) { records.is_finite(record) }
 
   if @rejected[index] { none } else { @record(index) }
+}
+
+// Returns none if the record is rejected, or its temperature is outside the range.
+pub fn CounterLog.in_range(self, index: Size) -> Record? {
+  require index < @size()
+  claim identical(result, if @is_outside(index) { none } else { @kept(index) })
+
+  sample = try @kept(index)
+  if @range is some(range) and not range.has(sample.temperature) { none } else { sample }
+}
+
+// Whether a record is kept, and the number that its temperature names is outside the range.
+pub spec fn CounterLog.is_outside(self, index: Size) -> Bool {
+  require index < @size()
+
+  sample = @kept(index) else return false
+  range = @range else return false
+  degrees = floats.named_number(sample.temperature.bits())
+  not (range.low <= degrees <= range.high)
+}
+
+// How many kept samples are outside the range.
+pub fn CounterLog.outside_count(self) -> Size {
+  var count: Size = 0
+  for index in 0..@size() {
+    if not @rejected[index] and @in_range(index) is none { count += 1 }
+  }
+
+  count
 }
 
 pub fn CounterLog.tail(self) -> Tail? {

@@ -5,6 +5,7 @@ import ./dips { Limits }
 import ./fitting
 import ./listing { Listing }
 import ./logs { CounterLog }
+import ./ranges { Range }
 import ./report { Analysis }
 
 const rows_per_write = 1024
@@ -17,6 +18,7 @@ data Options {
   log: cli.FileOrDash,         // the log, or - for standard input
   threshold: Threshold = 1.0,  // how far from the curve a dip's samples have to be
   max_width: Width = 5.0,      // the widest span of temperature that counts as a dip
+  range: Range?,               // use only the samples from LOW to HIGH degrees
   summary: Bool,               // leave out the line for each record
 }
 
@@ -24,6 +26,7 @@ Options is cli.Cli {
   log as "LOG",
   threshold as "-t --threshold PPM",
   max_width as "-w --max-width DEGREES",
+  range as "--range LOW:HIGH",
   summary as "-s --summary"
 }
 
@@ -56,7 +59,7 @@ fn main() -> u8 {
     return io.report(2, "fclog: {e}")
   }
 
-  log = logs.decode(bytes) catch e { return io.report(2, "fclog: {e}") }
+  log = logs.decode(bytes, options.range) catch e { return io.report(2, "fclog: {e}") }
   analysis = analyze(log, Limits { threshold: options.threshold, max_width: options.max_width })
   print_report(log, analysis, not options.summary) catch e {
     return io.report(3, "fclog: the report is incomplete: {e}")

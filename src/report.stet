@@ -23,6 +23,11 @@ pub fn summary(log: CounterLog, analysis: Analysis?) -> Text {
     out.add("at offset {tail.offset}, not decoded\n")
   }
 
+  if log.range is some(range) {
+    out.add("range {range.low} to {range.high} C: ")
+    out.add("{log.outside_count().with_noun("kept sample", "kept samples")} outside\n")
+  }
+
   if analysis is some(found) {
     add_fit(edit out, found.fit)
     add_dips(edit out, log, found.limits, found.findings)

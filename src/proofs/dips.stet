@@ -104,7 +104,7 @@ spec fn are_split(spans: [Span], levels: [Level]) -> Bool {
 
 proof fn record_at(log: CounterLog, curve: Curve, i: Int) {
   require 0 <= i < log.size()
-  claim if log.kept(i) is some(sample) {
+  claim if log.in_range(i) is some(sample) {
     rank_at(log, i) == floats.rank(sample.temperature)
       and identical(residual_at(log, curve, i), fitting.named_residual(curve, sample))
   } else {
