@@ -10,6 +10,9 @@ import ./floats { steps_per_unit }
 // A turnover's temperature is worked out to within 2^-128 of a step.
 const root_bits = 128
 
+// A float holds this many bits of a whole number exactly, even after a deviation is subtracted.
+const whole_bits = 52
+
 // All the samples at one temperature. The total is that of their deviations, in steps.
 pub data Point { temperature: F16, count: Size, total: i128 }
 
@@ -67,16 +70,22 @@ fn determinant(columns: [List<Integer>]) -> Integer {
 }
 
 // The curve's deviation at one temperature: the nearest whole number of steps, and what's left.
+// Far from the samples that it was fitted through, a curve can outgrow any Int. So `whole` has only
+// that number's low `whole_bits`, and any higher ones are in `rest`.
 pub type Height { pub readonly whole: Int, pub readonly rest: F64 }
 
-// The temperature is in steps. It has to have been sampled, since the curve can be huge elsewhere.
+// The temperature is in steps.
 pub fn Cubic.at(self, temperature: Int) -> Height {
   var sum = Integer.from_int(0)
   for numerator in reverse @numerators { sum = sum.mul_int(temperature).add(numerator) }
 
-  whole = sum.div_rounded(@denominator, :half_even) else panic("a fit's determinant isn't 0")
+  var whole = sum.div_rounded(@denominator, :half_even) else panic("a fit's determinant isn't 0")
+  if whole.magnitude.bit_length() > whole_bits {
+    whole = Integer.from_sign_and_magnitude(whole.negative, whole.magnitude.low_bits(whole_bits))
+  }
+
   Height {
-    whole: whole.to_int() else panic("the curve is in range where it was sampled"),
+    whole: whole.to_int() else panic("the low bits fit in an Int"),
     rest: quotient(sum.sub(whole.mul(@denominator)), @denominator),
   }
 }

@@ -134,3 +134,24 @@ test "a quotient that's too large for a float is infinite" {
   expect quotient(huge, Integer.from_int(-1)) == -F64.infinity()
   expect quotient(huge, huge.mul_int(4)) == 0.25
 }
+
+test "a residual is right however far the curve has run off" (degrees: i16, deviation: i8) {
+  scale = each(1, -1, 1_000_000, -1_000_000)
+  curve = try fit(points_on(1, t => scale * t.pow(3)))
+  exact = i128(deviation) - i128(scale) * i128(Int(degrees).pow(3))
+  expect curve.at(Int(degrees) * steps_per_unit).residual(F16.from_f64(F64(deviation)))
+    == Integer.from_i128(exact).to_float()
+}
+
+test "the steepest curve has a height at the far end of the floats" {
+  // Its third difference is 8 * 65,504 ppm, over temperatures that are one step apart.
+  points = List.filled_by(4, i => Point {
+    temperature: F16.from_bits(u16(0x0400 + i)),
+    count: 1,
+    total: [-65_504, 65_504][i % 2] * steps_per_unit,
+  })
+
+  residual = (try fit(points)).at(65_504 * steps_per_unit).residual(F16.from_f64(0.0))
+  expected = -8.0 * 65_504.0 / 6.0 * F64(65_504 * steps_per_unit - 1025).powi(3)
+  expect (residual / expected - 1.0).abs() < 1e-11
+}
