@@ -1,6 +1,7 @@
 // Fits the curve to a log's samples in range, and measures how far they are from it.
 import half { F16 }
 import ./cubic { Cubic, Height, Point }
+import ./dips
 import ./floats
 import ./logs { CounterLog }
 import ./records { Record }
@@ -23,13 +24,18 @@ pub fn Curve.new(take polynomial: Cubic, points: [Point]) -> Curve {
   Curve { cubic: polynomial, heights }
 }
 
+// A curve, and what the samples that it was fitted through show.
 pub data Fit {
   curve: Curve,
   coldest: F16,
   hottest: F16,
   rms: F64,          // The root mean square of the residuals, in ppm.
   largest: Outlier,  // The first sample that's farthest from the curve.
+  refit: Usage? = none,
 }
+
+// How many of the samples in range a refit used, and how many it left out.
+pub data Usage { used: Size, left_out: Size }
 
 pub data Outlier { offset: Size, residual: F64 }
 
@@ -53,12 +59,17 @@ pub spec fn named_residual(curve: Curve, sample: Record) -> F64 {
 // Returns none unless there are samples in range at four or more temperatures.
 pub fn fit(log: CounterLog) -> Fit? {
   points = points_of(log)
-  curve = Curve(try cubic.fit(points), points)
+  measure(log, Curve(try cubic.fit(points), points), points, F64.infinity())
+}
 
+// The points are those of the samples that the curve was fitted through, which are the ones whose
+// residuals don't exceed the cut.
+pub fn measure(log: CounterLog, take curve: Curve, points: [Point], cut: F64) -> Fit {
   var squares = 0.0, largest: Outlier? = none
   for index in 0..log.size() {
     sample = log.in_range(index) else continue
     distance = residual(curve, sample)
+    if dips.exceeds(distance, cut) { continue }
     squares += distance * distance
     if largest is some(known) and known.residual.abs() >= distance.abs() { continue }
     largest = Outlier { offset: log.offset(index), residual: distance }
@@ -68,14 +79,17 @@ pub fn fit(log: CounterLog) -> Fit? {
     curve,
     coldest: points[0].temperature,
     hottest: points[points.size - 1].temperature,
-    rms: (squares / F64(points.sum(point => point.count))).sqrt(),
+    rms: (squares / F64(sample_count(points))).sqrt(),
     largest: largest else panic("a log with a fit has a sample in range"),
   }
 }
 
 // Returns a point for each temperature in range, coldest first. However long the log is, that's
 // fewer than 65,536 points, and the cubic through them is the one through all the samples.
-pub fn points_of(log: CounterLog) -> List<Point> {
+pub fn points_of(log: CounterLog) -> List<Point> { points_where(log, _ => true) }
+
+// The same, for just some of the samples in range.
+pub fn points_where(log: CounterLog, is_taken: fn(Record) -> Bool) -> List<Point> {
   var points = List.filled_by(floats.rank_count, rank => Point {
     temperature: floats.of_rank(rank),
     count: 0,
@@ -84,6 +98,7 @@ pub fn points_of(log: CounterLog) -> List<Point> {
 
   for index in 0..log.size() {
     sample = log.in_range(index) else continue
+    if not is_taken(sample) { continue }
     edit point = points[floats.rank(sample.temperature)]
     point.count += 1
     point.total += floats.steps(sample.deviation)
@@ -92,3 +107,5 @@ pub fn points_of(log: CounterLog) -> List<Point> {
   points.retain(point => point.count > 0)
   points
 }
+
+pub fn sample_count(points: [Point]) -> Size { points.sum(point => point.count) }

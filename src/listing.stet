@@ -6,7 +6,7 @@ import ./fitting
 import ./floats
 import ./logs { CounterLog }
 import ./records { Record }
-import ./report { Analysis }
+import ./report { Analysis, Outcome }
 
 pub const heading =
   "  offset  temperature_C        deviation_ppm        flags residual_ppm  status\n"
@@ -26,18 +26,12 @@ pub type Listing { cells: List<Text> } where cells.size == 1 << 16
 
 pub fn Listing.new() -> Listing { Listing { cells: List.filled(1 << 16, "") } }
 
-pub fn Listing.add_row(
-  edit self,
-  edit out: Text,
-  log: CounterLog,
-  analysis: Analysis?,
-  index: Size,
-) {
+pub fn Listing.add_row(edit self, edit out: Text, log: CounterLog, outcome: Outcome, index: Size) {
   require index < log.size()
 
   // The row starts with the record's offset and its two floats, and ends with its status.
   claim out.bytes.starts_with(old out.bytes + row_start(log, index))
-  claim out.bytes.ends_with(status(log, analysis, index))
+  claim out.bytes.ends_with(status(log, outcome, index))
 
   offset = log.offset(index)
   record = log.record(index)
@@ -51,7 +45,7 @@ pub fn Listing.add_row(
     out.add("{no_residual}  rejected\n")
   } else if log.in_range(index) is none {
     out.add("{no_residual}  kept outside\n")
-  } else if analysis is some(found) {
+  } else if outcome is :fitted(found) {
     add_residual_and_status(edit out, found, record)
   } else {
     out.add("{no_residual}  kept\n")
@@ -70,13 +64,13 @@ spec fn row_start(log: CounterLog, index: Size) -> [u8] {
 }
 
 // What a reader sees at the end of a record's row.
-spec fn status(log: CounterLog, analysis: Analysis?, index: Size) -> [u8] {
+spec fn status(log: CounterLog, outcome: Outcome, index: Size) -> [u8] {
   require index < log.size()
 
   sample = log.kept(index) else return "  rejected\n".bytes
   if log.is_outside(index) { return "  kept outside\n".bytes }
 
-  found = analysis else return "  kept\n".bytes
+  :fitted(found) = outcome else return "  kept\n".bytes
   fitted_status(found, sample)
 }
 

@@ -6,7 +6,8 @@ import ./fitting
 import ./listing { Listing }
 import ./logs { CounterLog }
 import ./ranges { Range }
-import ./report { Analysis }
+import ./refitting
+import ./report { Analysis, Outcome }
 
 const rows_per_write = 1024
 
@@ -19,6 +20,7 @@ data Options {
   threshold: Threshold = 1.0,  // how far from the curve a dip's samples have to be
   max_width: Width = 5.0,      // the widest span of temperature that counts as a dip
   range: Range?,               // use only the samples from LOW to HIGH degrees
+  refit: Bool,                 // leave the samples past the threshold out of the fit
   summary: Bool,               // leave out the line for each record
 }
 
@@ -30,14 +32,18 @@ Options is cli.Cli {
   summary as "-s --summary"
 }
 
-fn analyze(log: CounterLog, limits: Limits) -> Analysis? {
-  fit = try fitting.fit(log)
-  Analysis { fit, limits, findings: dips.find(log, fit.curve, limits) }
+fn analyze(log: CounterLog, limits: Limits, refits: Bool) -> Outcome {
+  var fit = fitting.fit(log) else return :too_few_temperatures
+  if refits {
+    fit = refitting.refit(log, fit, limits.threshold) else return :too_scattered
+  }
+
+  :fitted(Analysis { fit, limits, findings: dips.find(log, fit.curve, limits) })
 }
 
-fn print_report(log: CounterLog, analysis: Analysis?, lists_records: Bool) {
+fn print_report(log: CounterLog, outcome: Outcome, lists_records: Bool) {
   io.with_stdout(add => {
-    add(report.summary(log, analysis))
+    add(report.summary(log, outcome))
     if not lists_records { return }
 
     add("\n{listing.heading}")
@@ -45,7 +51,7 @@ fn print_report(log: CounterLog, analysis: Analysis?, lists_records: Bool) {
     for first in 0..log.size() by rows_per_write {
       text.clear()
       for index in first..min(first + rows_per_write, log.size()) {
-        rows.add_row(edit text, log, analysis, index)
+        rows.add_row(edit text, log, outcome, index)
       }
 
       add(text)
@@ -60,15 +66,16 @@ fn main() -> u8 {
   }
 
   log = logs.decode(bytes, options.range) catch e { return io.report(2, "fclog: {e}") }
-  analysis = analyze(log, Limits { threshold: options.threshold, max_width: options.max_width })
-  print_report(log, analysis, not options.summary) catch e {
+  limits = Limits { threshold: options.threshold, max_width: options.max_width }
+  outcome = analyze(log, limits, options.refit)
+  print_report(log, outcome, not options.summary) catch e {
     return io.report(3, "fclog: the report is incomplete: {e}")
   }
 
   if log.tail() is not none { return io.report(1, "fclog: the log has a truncated tail") }
-  if analysis is none {
-    return io.report(1, "fclog: there are too few kept samples to fit a curve")
+  match outcome {
+    :fitted(_) => 0
+    :too_few_temperatures => io.report(1, "fclog: there are too few kept samples to fit a curve")
+    :too_scattered => io.report(1, "fclog: too few samples lie near one curve")
   }
-
-  0
 }

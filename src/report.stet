@@ -13,7 +13,10 @@ const reference_temperature = 25
 // All that's worked out for a log that has a fit.
 pub data Analysis { fit: Fit, limits: Limits, findings: Findings }
 
-pub fn summary(log: CounterLog, analysis: Analysis?) -> Text {
+// A log has an analysis, or else one of two reasons that it has no fit.
+pub type Outcome = fitted(Analysis) | too_few_temperatures | too_scattered
+
+pub fn summary(log: CounterLog, outcome: Outcome) -> Text {
   rejected = log.rejected.count(is_rejected => is_rejected)
   var out = "crystal {log.serial}, nominal {log.nominal_hz} Hz\n"
   out.add("{log.size().with_noun("record", "records")}: ")
@@ -28,11 +31,15 @@ pub fn summary(log: CounterLog, analysis: Analysis?) -> Text {
     out.add("{log.outside_count().with_noun("kept sample", "kept samples")} outside\n")
   }
 
-  if analysis is some(found) {
-    add_fit(edit out, found.fit)
-    add_dips(edit out, log, found.limits, found.findings)
-  } else {
-    out.add("no fit: a cubic needs kept samples at four or more temperatures\n")
+  match outcome {
+    :fitted(found) => {
+      add_fit(edit out, found.fit)
+      add_dips(edit out, log, found.limits, found.findings)
+    }
+    :too_few_temperatures => {
+      out.add("no fit: a cubic needs kept samples at four or more temperatures\n")
+    }
+    :too_scattered => out.add("no fit: too few samples lie near one curve\n")
   }
 
   out
@@ -57,6 +64,10 @@ fn add_fit(edit out: Text, fit: Fit) {
 
   out.add("residuals: rms {residual(fit.rms)} ppm, ")
   out.add("largest {residual(fit.largest.residual)} ppm at offset {fit.largest.offset}\n")
+  if fit.refit is some(usage) {
+    out.add("refit: {usage.used.with_noun("sample", "samples")} used, ")
+    out.add("{usage.left_out.with_commas()} left out\n")
+  }
 }
 
 fn add_dips(edit out: Text, log: CounterLog, limits: Limits, findings: Findings) {
