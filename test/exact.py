@@ -30,21 +30,47 @@ def turnovers(a):
     return sorted(25 + (sign * root - a[2]) / (3 * a[3]) for sign in (-1, 1))
 
 
-def samples_of(log, a):
+def distance(sample):
+    """As NOTES.md says, residuals are compared as 64-bit floats."""
+    return float(abs(sample.residual))
+
+
+def is_in(ends, t):
+    return ends is None or ends[0] <= t <= ends[1]
+
+
+def refit(log, threshold):
+    """The ticket's rounds, step by step. Returns the last curve, or None if they give up."""
+    a, used, cut = exact_fit(log), list(range(len(log))), threshold
+    while any(distance(sample) > cut for sample in samples_of(log, a)):
+        cut *= 2
+    while True:
+        cut = max(cut / 2, threshold)
+        taken = [i for i, sample in enumerate(samples_of(log, a)) if distance(sample) <= cut]
+        rows = [log[i] for i in taken]
+        if 2 * sum(n for *_, n in rows) < sum(n for *_, n in log) or len({t for t, *_ in rows}) < 4:
+            return None
+        if cut == threshold and taken == used:
+            return a
+        a, used = exact_fit(rows), taken
+
+
+def samples_of(log, a, ends=None):
     offset = 12
     for t, ppm, repeats in log:
-        yield Sample(t, ppm - height(a, t), repeats, offset)
+        if is_in(ends, t):
+            yield Sample(t, ppm - height(a, t), repeats, offset)
         offset += 6 * repeats
 
 
 def peak(samples):
     """The first of those that are farthest from the curve."""
-    return max(samples, key=lambda sample: abs(sample.residual))
+    return max(samples, key=distance)
 
 
 def spans_of(samples, threshold):
     def side(level):
-        if any(abs(sample.residual) <= threshold for sample in level):
+        if any(distance(sample) <= threshold for sample in level):
             return None
         return peak(level).residual > 0
 
@@ -56,36 +82,55 @@ def count(samples):
     return sum(sample.repeats for sample in samples)
 
 
-def model(log, threshold):
-    """Yields each line from the coefficients on: its text, and the exact number for each # in it."""
-    a = exact_fit(log)
-    samples = list(samples_of(log, a))
+def exactly(t):
+    return f"{Decimal(float(t)):f}"
+
+
+def model(log, threshold, ends, refits):
+    """Yields each line after the count of records: its text, and the exact number for each # in it."""
+    inside = [row for row in log if is_in(ends, row[0])]
+    if ends:
+        outside = sum(n for t, _, n in log if not is_in(ends, t))
+        yield f"range {ends[0]} to {ends[1]} C: {outside:,} kept sample{'s' * (outside != 1)} outside",
+    if len({t for t, *_ in inside}) < 4:
+        yield "no fit: a cubic needs kept samples at four or more temperatures",
+        return
+    a = refit(inside, threshold) if refits else exact_fit(inside)
+    if a is None:
+        yield "no fit: too few samples lie near one curve",
+        return
+
+    samples = list(samples_of(log, a, ends))
+    used = [s for s in samples if not refits or distance(s) <= threshold]
+    yield f"fit from {exactly(min(used).t)} to {exactly(max(used).t)} C: .*",
     for k in range(4):
         yield f"a{k} = {float(a[k]):.9e}",
 
     for t in turnovers(a):
         turn = "maximum" if a[2] + 3 * a[3] * (t - 25) < 0 else "minimum"
-        is_swept = min(samples).t <= t <= max(samples).t
+        is_swept = min(used).t <= t <= max(used).t
         where = "" if is_swept else ", outside the sweep"
         yield f"turnover at # C: {turn} of # ppm{where}", t, height(a, t)
     if not turnovers(a):
         yield "no turnover",
 
-    rms = math.sqrt(sum(s.repeats * s.residual**2 for s in samples) / count(samples))
-    largest = peak(samples)
+    rms = math.sqrt(sum(s.repeats * s.residual**2 for s in used) / count(used))
+    largest = peak(used)
     yield f"residuals: rms # ppm, largest # ppm at offset {largest.offset}", rms, largest.residual
+    if refits:
+        yield f"refit: {count(used):,} samples used, {count(samples) - count(used):,} left out",
 
     spans = spans_of(samples, threshold)
     dips = [span for span in spans if span[-1].t - span[0].t <= 5]
     yield rf"{len(dips)} activity dips? \(.*\)",
     names = [f"dip {n + 1}" for n in range(len(dips))] + ["too wide for a dip"] * len(spans)
     for name, span in zip(names, dips + [span for span in spans if span not in dips]):
-        ends = " to ".join(f"{Decimal(float(sample.t)):f}" for sample in (span[0], span[-1]))
+        extent = f"{exactly(span[0].t)} to {exactly(span[-1].t)}"
         top = peak(span)
-        yield f"{name}: {ends} C, {count(span):,} samples?, peak # ppm at offset {top.offset}", top.residual
+        yield f"{name}: {extent} C, {count(span):,} samples?, peak # ppm at offset {top.offset}", top.residual
 
     in_dips = sum(map(count, dips))
-    elsewhere = count(s for s in samples if abs(s.residual) > threshold) - in_dips
+    elsewhere = count(s for s in samples if distance(s) > threshold) - in_dips
     yield f"samples past the threshold: {in_dips:,} in dips, {elsewhere:,} elsewhere",
 
 
@@ -99,13 +144,15 @@ def is_right(line, text, *numbers):
     )
 
 
-def mistake(log, threshold):
+def mistake(log, threshold, ends=None, refits=False):
     """Returns the first line of the summary that's wrong, if any is."""
     body = b"".join(struct.pack("<eeH", ppm, t, 0) * repeats for t, ppm, repeats in log)
     command = [os.environ["PROGRAM"], "-", "--summary", "--threshold", repr(threshold)]
-    run = subprocess.run(command, input=HEADER + body, capture_output=True, check=True)
-    lines = [" ".join(line.split()) for line in run.stdout.decode().splitlines()[4:] if line]
-    expected = list(model(log, Fraction(threshold)))
+    command += ["--refit"] * refits + (["--range", f"{ends[0]}:{ends[1]}"] if ends else [])
+    run = subprocess.run(command, input=HEADER + body, capture_output=True)
+    lines = [" ".join(line.split()) for line in run.stdout.decode().splitlines()[2:] if line]
+    expected = list(model(log, Fraction(threshold), ends, refits))
+    assert run.returncode == (1 if expected[-1][0].startswith("no fit") else 0), (log, run)
     for line, wanted in zip(lines, expected):
         if not is_right(line, *wanted):
             return f"got {line!r}, and not {wanted[0]!r} with {[float(x) for x in wanted[1:]]}"
@@ -159,18 +206,47 @@ def soak(rng):
     return log + [(t, rng.randint(-2, 2), 1) for t in (-40, rng.randint(-30, 20), 85)]
 
 
+def with_dips(rng):
+    """A noisy AT cut with a few dips and glitches, and maybe a stray temperature."""
+    starts = [(rng.uniform(-45, 85), rng.choice([-300, -20, -3, 2, 40])) for _ in range(rng.randint(0, 3))]
+    noise, log = rng.choice([0.05, 0.5, 1.5]), []
+    for t in sorted(rng.choices(range(-40, 86), k=rng.randint(5, 60))):
+        ppm = 1e-4 * (t - 25) ** 3 - 0.27 * (t - 25) + rng.gauss(0, noise)
+        ppm += sum(depth for start, depth in starts if start < t < start + 6)
+        log.append((t, round(ppm * 4) / 4 if abs(ppm) < 512 else round(ppm), rng.choice([1, 1, 1, 3])))
+    return log + [(850, 1, 1)] * (rng.random() < 0.3)
+
+
+def far_pair(rng):
+    """Crowded samples, and two far ones that disagree. Without those, the curve there is huge."""
+    start, far = rng.choice([2**-14, 2**-7, 1]), any_float(rng, 0x6000)
+    log = [(start * (1 + i / 1024), rng.randint(-3, 3) / 8, 1) for i in range(rng.randint(4, 8))]
+    return log + [(far, rng.randint(9, 999), 1), (far, -rng.randint(9, 999), 1)]
+
+
+def runs(kind, log, rng):
+    """The threshold, the range and whether to refit, for each run on a log."""
+    yield from ((threshold,) for threshold in thresholds(log, rng))
+    yield 1.0, None, True
+    if kind is with_dips:
+        ends = sorted(int(rng.choice(log)[0]) for _ in range(2))
+        yield 1.0, ends, False
+        yield rng.choice([0.375, 1.0, 3.0]), rng.choice([ends, (-40, 85)]), True
+
+
 rng = random.Random(1)
 wrong = Counter()
-for kind, draws in [(ties, 100), (turning_at_an_end, 100), (crowded, 200), (stuck, 100), (soak, 4)]:
+kinds = [(ties, 100), (turning_at_an_end, 100), (crowded, 200), (stuck, 100), (soak, 4)]
+for kind, draws in kinds + [(with_dips, 60), (far_pair, 60)]:
     for _ in range(draws):
         rows = kind(rng)
         if len({t for t, _, _ in rows}) < 4:
             continue
         log = [(Fraction(t), Fraction(ppm), repeats) for t, ppm, repeats in rows]
-        for threshold in thresholds(log, rng):
-            if found := mistake(log, threshold):
+        for options in runs(kind, log, rng):
+            if found := mistake(log, *options):
                 if not wrong[kind.__name__]:
-                    print(f"{rows} at {threshold}: {found}")
+                    print(f"{rows} with {options}: {found}")
                 wrong[kind.__name__] += 1
 
 assert not wrong, f"wrong summaries: {dict(wrong)}"

@@ -1,20 +1,21 @@
 #!/usr/bin/env python3
-"""Runs a log of ten million records, and one of random bytes, through the built program."""
+"""Runs logs of millions of records, and one of random bytes, through the built program."""
 import os
 import random
 import struct
 import subprocess
+import time
 
 PROGRAM = os.environ["PROGRAM"]
 HEADER = b"FCL1" + struct.pack("<II", 7, 10_000_000)
 
 
-def run(body):
+def run(body, *options):
     """Returns the exit code, the summary and the report's last line."""
     with open("large.fcl", "wb") as file:
         file.write(HEADER + body)
-    summary = subprocess.run([PROGRAM, "-s", "large.fcl"], capture_output=True, text=True)
-    with subprocess.Popen([PROGRAM, "large.fcl"], stdout=subprocess.PIPE) as full:
+    summary = subprocess.run([PROGRAM, "-s", "large.fcl", *options], capture_output=True, text=True)
+    with subprocess.Popen([PROGRAM, "large.fcl", *options], stdout=subprocess.PIPE) as full:
         last = subprocess.check_output(["tail", "-n", "1"], stdin=full.stdout, text=True)
     assert full.returncode == summary.returncode
     return summary.returncode, summary.stdout, last.split()
@@ -46,3 +47,26 @@ code, summary, last = run(b"".join(soak + cold))
 assert code == 0
 assert "\n6 activity dips " in summary and "dip 1: -38 to -38 C, 1 sample" in summary, summary
 assert "\nno turnover\n" in summary, summary
+
+
+def noisy_readings(t, rng):
+    """20 readings at one temperature of a sweep that has a 40 ppm dip."""
+    ppm = 1e-4 * (t - 25) ** 3 - 0.27 * (t - 25) - (40 if 50 <= t < 52 else 0)
+    return b"".join(struct.pack("<eeH", ppm + rng.uniform(-0.3, 0.3), t, 0) for _ in range(20))
+
+
+# A refit of 20 million records takes about 2 s. The limit allows for the listing, and a slow machine.
+rng = random.Random(1)
+temperatures = [struct.unpack("<e", struct.pack("<e", -40 + step / 160))[0] for step in range(20_000)]
+groups = [noisy_readings(t, rng) for t in temperatures]
+body = b"".join(group * 50 for group in groups) + struct.pack("<eeH", 1, 850, 0) * 1000
+subnormal = 50 * sum(0 < abs(ppm) < 2**-14 for ppm, *_ in struct.iter_unpack("<eeH", b"".join(groups)))
+dipped = 1000 * sum(50 <= t < 52 for t in temperatures)
+started = time.monotonic()
+code, summary, last = run(body, "--refit", "--range", "-40:85")
+assert code == 0 and time.monotonic() - started < 60
+assert "range -40 to 85 C: 1,000 kept samples outside" in summary, summary
+assert f"refit: {20_000_000 - subnormal - dipped:,} samples used, {dipped:,} left out" in summary, summary
+assert f"threshold: {dipped:,} in dips, 0 elsewhere" in summary and "\n1 activity dip " in summary, summary
+assert "turnover at -5.00 C" in summary and "turnover at 55.00 C" in summary, summary
+assert last[1:] == ["850", "1", "0000", "-", "kept", "outside"], last
