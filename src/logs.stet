@@ -105,8 +105,12 @@ pub spec fn CounterLog.is_outside(self, index: Size) -> Bool {
 
 // How many kept samples are outside the range.
 pub fn CounterLog.outside_count(self) -> Size {
+  claim result == range_list(0, @size()).count(i => 0 <= i < @size() and @is_outside(i))
+
   var count: Size = 0
   for index in 0..@size() {
+    invariant count == range_list(0, index).count(i => 0 <= i < @size() and @is_outside(i))
+
     if not @rejected[index] and @in_range(index) is none { count += 1 }
   }
 
