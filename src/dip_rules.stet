@@ -132,7 +132,7 @@ spec fn count_between(log: CounterLog, from: Int, to: Int, done: Int) -> Int {
 }
 
 // How many of the first `done` records are in range, and are past the threshold.
-spec fn count_past(log: CounterLog, curve: Curve, threshold: F64, done: Int) -> Int {
+pub spec fn count_past(log: CounterLog, curve: Curve, threshold: F64, done: Int) -> Int {
   if done <= 0 { return 0 }
   is_in_range = rank_at(log, done - 1) >= 0
   count_past(log, curve, threshold, done - 1)

@@ -1,4 +1,6 @@
 // Fits the curve to a log's samples in range, and measures how far they are from it.
+part fit_rules
+
 import half { F16 }
 import ./cubic { Cubic, Height, Point }
 import ./dips
@@ -15,6 +17,8 @@ pub type Curve { pub readonly cubic: Cubic, heights: List<Height?> }
   }
 
 pub fn Curve.new(take polynomial: Cubic, points: [Point]) -> Curve {
+  claim result.cubic == polynomial
+
   var heights = List<Height?>.filled(floats.rank_count, none)
   for point in points {
     rank = floats.rank(point.temperature)
@@ -58,6 +62,8 @@ pub spec fn named_residual(curve: Curve, sample: Record) -> F64 {
 
 // Returns none unless there are samples in range at four or more temperatures.
 pub fn fit(log: CounterLog) -> Fit? {
+  claim result?.curve.cubic == cubic.fit(points_of(log))
+
   points = points_of(log)
   measure(log, Curve(try cubic.fit(points), points), points, F64.infinity())
 }
@@ -65,6 +71,8 @@ pub fn fit(log: CounterLog) -> Fit? {
 // The points are those of the samples that the curve was fitted through, which are the ones whose
 // residuals don't exceed the cut.
 pub fn measure(log: CounterLog, take curve: Curve, points: [Point], cut: F64) -> Fit {
+  claim identical(result.curve, curve)
+
   var squares = 0.0, largest: Outlier? = none
   for index in 0..log.size() {
     sample = log.in_range(index) else continue
@@ -84,12 +92,24 @@ pub fn measure(log: CounterLog, take curve: Curve, points: [Point], cut: F64) ->
   }
 }
 
-// Returns a point for each temperature in range, coldest first. However long the log is, that's
-// fewer than 65,536 points, and the cubic through them is the one through all the samples.
-pub fn points_of(log: CounterLog) -> List<Point> { points_where(log, _ => true) }
+// The samples whose residuals from a curve don't exceed the cut.
+pub data Band { curve: read Curve, cut: F64 }
 
-// The same, for just some of the samples in range.
-pub fn points_where(log: CounterLog, is_taken: fn(Record) -> Bool) -> List<Point> {
+// Sums up the samples in range, or just those in a band. Returns a point for each of their
+// temperatures, coldest first. However long the log is, that's fewer than 65,536 points, and the
+// cubic through them is the one through the samples.
+pub fn points_of(log: CounterLog, band: Band? = none) -> List<Point> {
+  claim every point in result { point.count > 0 and sums_up(point, log, band, log.size()) }
+
+  // No temperature comes twice, and no sample is missed.
+  claim every j, point in result {
+    every i in 0..j {
+      floats.rank(result[i].temperature) < floats.rank(point.temperature)
+    }
+  }
+
+  claim result.sum(point => point.count) == count_taken(log, band, 0, floats.rank_count, log.size())
+
   var points = List.filled_by(floats.rank_count, rank => Point {
     temperature: floats.of_rank(rank),
     count: 0,
@@ -97,8 +117,17 @@ pub fn points_where(log: CounterLog, is_taken: fn(Record) -> Bool) -> List<Point
   })
 
   for index in 0..log.size() {
+    invariant points.size == floats.rank_count
+    invariant every rank, point in points {
+      floats.rank(point.temperature) == rank and sums_up(point, log, band, index)
+    }
+
+    invariant points.sum(point => point.count)
+      == count_taken(log, band, 0, floats.rank_count, index)
+
+    proof taken_at(log, band, index)
     sample = log.in_range(index) else continue
-    if not is_taken(sample) { continue }
+    if band is some(it) and dips.exceeds(residual(it.curve, sample), it.cut) { continue }
     edit point = points[floats.rank(sample.temperature)]
     point.count += 1
     point.total += floats.steps(sample.deviation)

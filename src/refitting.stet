@@ -2,14 +2,31 @@
 //
 // A deep dip pulls the plain fit so far that good samples are past the threshold too. So the cut,
 // which is how far from the curve a sample may be, starts wide and is halved in each round.
-import ./cubic { Point }
+import ./cubic
 import ./dips
-import ./fitting { Curve, Fit, Usage }
+import ./fitting { Band, Curve, Fit, Usage }
+import ./floats
 import ./logs { CounterLog }
 
 // Starts from the log's plain fit. Returns none if too few samples lie near one curve.
 pub fn refit(log: CounterLog, take plain: Fit, threshold: F64) -> Fit? {
   require threshold > 0.0
+  proved require cubic.fit(fitting.points_of(log)) == plain.curve.cubic
+
+  // The curve is the fit of exactly those samples in range that aren't past the threshold from it.
+  claim if result is some(fit) {
+    cubic.fit(fitting.points_of(log, Band { curve: fit.curve, cut: threshold })) == fit.curve.cubic
+  }
+
+  // Those are the ones that it counts as used, and they're at least half. The number left out is
+  // the number that `dips.find` counts as past the threshold.
+  claim if result is some(fit) {
+    band = Band { curve: fit.curve, cut: threshold }
+    fit.refit is some(usage)
+      and usage.used == fitting.count_taken(log, band, 0, floats.rank_count, log.size())
+      and usage.left_out == dips.count_past(log, fit.curve, threshold, log.size())
+      and usage.left_out <= usage.used
+  }
 
   var cut = threshold
   while dips.exceeds(plain.largest.residual, cut) { cut *= 2.0 }
@@ -21,8 +38,11 @@ pub fn refit(log: CounterLog, take plain: Fit, threshold: F64) -> Fit? {
   // This ends. Once the cut stays the same, each new curve lowers the sum of the squared residuals,
   // with each capped at the cut, so no curve comes twice.
   loop {
+    invariant cubic.fit(used) == curve.cubic
+    invariant 2 * used.sum(point => point.count) >= total
+
     cut = max(cut / 2.0, threshold)
-    taken = points_near(log, curve, cut)
+    taken = fitting.points_of(log, Band { curve, cut })
 
     // Other samples could add up to the same points. But those give the same curve, so the next
     // round would take them again.
@@ -36,6 +56,7 @@ pub fn refit(log: CounterLog, take plain: Fit, threshold: F64) -> Fit? {
     used = taken
   }
 
+  proof taken_or_past(log, Band { curve, cut }, log.size())
   count = fitting.sample_count(used)
   Fit {
     ..fitting.measure(log, curve, used, threshold),
@@ -43,7 +64,18 @@ pub fn refit(log: CounterLog, take plain: Fit, threshold: F64) -> Fit? {
   }
 }
 
-// The points of the samples in range whose residuals don't exceed the cut.
-fn points_near(log: CounterLog, curve: Curve, cut: F64) -> List<Point> {
-  fitting.points_where(log, sample => not dips.exceeds(fitting.residual(curve, sample), cut))
+// Each sample in range is either in a band or past its cut.
+proof fn taken_or_past(log: CounterLog, band: Band, done: Int) {
+  require 0 <= done <= log.size()
+  decreases done
+  claim fitting.count_taken(log, none, 0, floats.rank_count, done)
+    == fitting.count_taken(log, band, 0, floats.rank_count, done)
+      + dips.count_past(log, band.curve, band.cut, done)
+
+  if done > 0 {
+    taken_or_past(log, band, done - 1)
+    fitting.taken_at(log, none, done - 1)
+    fitting.taken_at(log, band, done - 1)
+    dips.record_at(log, band.curve, done - 1)
+  }
 }

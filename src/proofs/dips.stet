@@ -102,7 +102,7 @@ spec fn are_split(spans: [Span], levels: [Level]) -> Bool {
   }
 }
 
-proof fn record_at(log: CounterLog, curve: Curve, i: Int) {
+pub proof fn record_at(log: CounterLog, curve: Curve, i: Int) {
   require 0 <= i < log.size()
   claim if log.in_range(i) is some(sample) {
     rank_at(log, i) == floats.rank(sample.temperature)
