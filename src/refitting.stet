@@ -28,9 +28,7 @@ pub fn refit(log: CounterLog, take plain: Fit, threshold: F64) -> Fit? {
       and usage.left_out <= usage.used
   }
 
-  var cut = threshold
-  while dips.exceeds(plain.largest.residual, cut) { cut *= 2.0 }
-
+  var cut = doubled_to_hold(threshold, plain.largest.residual)
   sampled = fitting.points_of(log)
   total = fitting.sample_count(sampled)
   var curve = take plain.curve, used = sampled
@@ -48,6 +46,9 @@ pub fn refit(log: CounterLog, take plain: Fit, threshold: F64) -> Fit? {
     // round would take them again.
     if taken == used {
       if cut == threshold { break }
+
+      // Nothing changes until the cut is under the largest residual, so skip the rounds till then.
+      cut = doubled_to_hold(threshold, fitting.measure(log, copy curve, used, cut).largest.residual)
       continue
     }
 
@@ -62,6 +63,13 @@ pub fn refit(log: CounterLog, take plain: Fit, threshold: F64) -> Fit? {
     ..fitting.measure(log, curve, used, threshold),
     refit: Usage { used: count, left_out: total - count },
   }
+}
+
+// Doubles the threshold until the residual doesn't exceed it.
+fn doubled_to_hold(threshold: F64, residual: F64) -> F64 {
+  var cut = threshold
+  while dips.exceeds(residual, cut) { cut *= 2.0 }
+  cut
 }
 
 // Each sample in range is either in a band or past its cut.

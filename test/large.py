@@ -70,3 +70,9 @@ assert f"refit: {20_000_000 - subnormal - dipped:,} samples used, {dipped:,} lef
 assert f"threshold: {dipped:,} in dips, 0 elsewhere" in summary and "\n1 activity dip " in summary, summary
 assert "turnover at -5.00 C" in summary and "turnover at 55.00 C" in summary, summary
 assert last[1:] == ["850", "1", "0000", "-", "kept", "outside"], last
+
+# The cut is halved a thousand times here, which would take minutes if each round read the log.
+body = b"".join(struct.pack("<eeH", 4, t, 0) * 100_000 for t in range(100)) + struct.pack("<eeH", 900, 50, 0)
+command = [PROGRAM, "-", "-s", "--refit", "-t", "1e-300"]
+summary = subprocess.run(command, input=HEADER + body, capture_output=True, check=True, timeout=30).stdout
+assert b"refit: 10,000,000 samples used, 1 left out" in summary, summary
