@@ -39,11 +39,10 @@ None.
 - Every turnover of the curve is reported, however shallow it is or far from the sweep. One that's at
   the coldest or the hottest sample is inside the sweep.
 - The range's line comes after the count of records and any truncated tail, even if no sample is
-  outside. It doesn't count rejected samples, and a sample outside is `kept outside` even with no fit.
+  outside or there's no fit. A sample outside is `kept outside` even with no fit.
 - LOW and HIGH are read as 64-bit floats, and compared with a sample's exact temperature. So
   `--range 0.1:5` leaves out a reading of 0.0999755859375, the counter's nearest to 0.1.
-- A refit judges each sample by itself, even if others share its temperature. It goes on if a round
-  takes exactly half of the samples in range.
+- A refit judges each sample by itself, even if others share its temperature.
 - If there's no plain fit, `--refit` changes nothing in the report.
 - A sample that a refit leaves out gets its residual however large that is. It's printed in full,
   with no exponent, though only its first 15 digits or so mean anything.

@@ -38,6 +38,8 @@ it kept and threw out, fits the crystal's cubic curve, and flags activity dips.
 |-|-|
 | `-t`, `--threshold PPM` | How far from the curve, on either side, a dip's samples have to be. The default is 1. |
 | `-w`, `--max-width DEGREES` | The widest span of temperature that counts as a dip. The default is 5. |
+| `--range LOW:HIGH` | Uses only the kept samples from LOW to HIGH °C, both included, as in `--range -40:85`. |
+| `--refit` | Fits the curve again, without the samples that are past the threshold from it. |
 | `-s`, `--summary` | Leaves out the line for each record. |
 
 Give `-` as the log to read standard input. Temperatures and deviations are printed with all their
@@ -46,12 +48,56 @@ that's past the threshold but in no dip. The fit is worked out exactly, and only
 results are rounded, to 64-bit floats.
 
 The exit code is 0 for a whole report, with or without dips. It's 1 if the report was printed but the
-log has a truncated tail or too few samples to fit, 2 for a wrong option or a file that can't be read
-as a log, and 3 if output was lost.
-A closed pipe, as after `| head`, ends it quietly with 141.
+log has a truncated tail or no fit, 2 for a wrong option or a file that can't be read as a log,
+and 3 if output was lost. A closed pipe, as after `| head`, ends it quietly with 141.
 
 The log is held in memory, at about 7 bytes a record. On one core, a summary takes about 15 ns a
 record, and the full listing about 75 ns. The fit adds about 3 µs for each different temperature.
+
+## Fitting the crystal's own curve
+By default the curve goes through every kept sample, so dips and stray readings pull it. These two
+options leave them out, alone or together. Neither changes which samples are kept or rejected.
+
+    $ tmp/fclog --summary --range -20:70 --refit samples/crystal-1042.fcl
+    crystal 1042, nominal 10000000 Hz
+    251 records: 249 kept, 2 rejected
+    range -20 to 70 C: 69 kept samples outside
+
+    fit from -20 to 70 C: ppm = a0 + a1 x + a2 x^2 + a3 x^3, with x = T - 25
+      a0 =  2.673749959e-01
+      a1 = -2.697351474e-01
+      a2 = -3.018395847e-04
+      a3 =  1.000751159e-04
+    turnover at -3.99 C: maximum of 5.3951 ppm
+    turnover at 56.00 C: minimum of -5.4031 ppm
+    residuals: rms 0.0302 ppm, largest -0.1056 ppm at offset 504
+    refit: 176 samples used, 4 left out
+
+    1 activity dip (past 1 ppm, at most 5 C wide)
+      dip 1: 50 to 52 C, 4 samples, peak -3.1804 ppm at offset 1098
+    samples past the threshold: 4 in dips, 0 elsewhere
+
+With `--range`, the fit, the residuals and the spans are those of the samples in range alone, so a
+span that the range cuts is judged by the part inside. A sample outside is listed as `kept outside`,
+with no residual.
+
+`--refit` starts from the plain fit, with a cut that's the threshold, doubled until no residual
+exceeds it. Each round halves the cut, though never below the threshold, and fits the samples that
+are within it, including any that were left out before. It stops when the cut is the threshold and
+the samples no longer change. Every sample in range then gets its residual from the last curve, but
+`fit from`, `outside the sweep` and the `residuals:` line go by the used samples only. If a round
+takes fewer than half of the samples in range, or fewer than four temperatures, the report says
+`no fit: too few samples lie near one curve`, and the exit code is 1.
+
+A refit has limits:
+- **It can't always tell a dip from the curve.** At the end of a sparse sweep, the curve can bend to
+  meet a dip. With a sample every 20 °C from -40 to 80 °C, a 5 ppm dip at the last one isn't flagged,
+  and moves a turnover by 6 °C.
+- **A far stray temperature needs `--range`.** The curve passes close to a lone reading at 850 °C, so
+  a refit uses it and leaves out good samples. It may then give up, or report a wrong curve.
+- **Each round reads the whole log.** A sweep of 20 million records with a deep dip takes 2 to 3 s.
+  If noise or hysteresis puts many samples near the threshold, it needs more rounds, and such sweeps
+  have taken up to 40 s.
 
 ## The log
 Numbers are little-endian, and floats are IEEE 754 binary16.
@@ -75,37 +121,51 @@ The log:
 - A kept sample's value is exactly the number that its bits name, and temperatures are put in the
   order of those numbers.
 
+The samples that are used:
+- A sample is in range exactly when it's kept and its temperature is from LOW to HIGH, or there's no
+  range. The count of those outside is right. Neither option changes which samples are kept, or
+  their values or offsets.
+- The fit is given the count and the total deviation at each temperature of just the samples in
+  range. Solving for the cubic from those is only tested.
+- If a refit gives a curve, it's the fit of exactly those samples in range that aren't past the
+  threshold from it. They're the number used, and are at least half. The number left out is the
+  number past the threshold.
+
 The spans, which are the dips and those listed as too wide:
-- Every kept sample at a temperature inside a span has a residual past the threshold, and a span has
-  a kept sample at each end.
-- A temperature whose kept samples are all past the threshold is in a span, and in only one.
+- Every sample in range at a temperature inside a span has a residual past the threshold, and a span
+  has one at each end. A dip covers no kept sample that isn't past the threshold.
+- A temperature in range whose kept samples are all past the threshold is in a span, and in only one.
 - A span is a dip exactly when it's no wider than the limit.
 - A span stays on one side of the curve, going by the largest residual at each temperature. It never
   stops short: between two spans on the same side, a sample is within the threshold or on the other
   side.
-- A span's count and its peak are those of its kept samples, and the count of all the samples past
-  the threshold is right.
+- A span's count and its peak are those of its samples, and the count of all the samples in range
+  that are past the threshold is right.
 
 The row for a record:
 - It starts with that record's offset, and has the cells for that record's two floats.
-- It ends with `rejected` exactly when the sample is. `kept dip N` marks just the samples inside the
-  Nth dip, and `kept over` the others that are past the threshold.
+- It ends with `rejected` exactly when the sample is, and with `kept outside` exactly when it's kept
+  and outside the range. Of the rest, `kept dip N` marks just the samples inside the Nth dip, and
+  `kept over` the others that are past the threshold.
 
 ## Where the proofs stop
-- They hold for any curve, and say nothing of whether it's the right one. A residual is the sample's
-  exact deviation less the curve's height at its exact temperature, rounded to a 64-bit float. Working
-  out that height is only tested.
+- Those about spans and rows hold for any curve, and say nothing of whether it's the right one.
+  A residual is the sample's exact deviation less the curve's height at its exact temperature,
+  rounded to a 64-bit float. Working out that height is only tested.
 - They end at the list of spans and at one row. Passing the options, the curve and the spans from
   one step to the next, printing every row, and writing the summary are only tested.
 - Apart from the decoding, they're about calls that return. Indexes and sums that aren't proved safe
-  are checked at run time, and so are the sizes of the curve and of a printed residual.
+  are checked at run time.
 
 ## What's only tested
 - That a kept value is printed exactly. This is tested on every finite bit pattern.
 - The fit, the turnovers and the residuals, against hand-worked cases and a fit in exact fractions.
   That includes crowded temperatures, stray records and soaks of millions of samples.
+- That a refit follows the rounds above, ends, and gives up only when it should, against a model in
+  exact fractions. That includes the residuals of samples where the curve is huge.
+- Reading `--range`, and that the summary's `fit from` and `residuals:` go by the used samples.
 - That a sample whose exact residual is just the threshold isn't marked, and one that's past it by a
   part in 10^15 is.
 - Which sample is the peak when several tie, and which side a tie takes, on flat and bent curves.
-- The summary's text, a row's flags and residual, and the exit codes, on logs of up to ten million
+- The summary's text, a row's flags and residual, and the exit codes, on logs of up to 20 million
   records.

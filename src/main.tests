@@ -760,3 +760,30 @@ test "a refit that gives up lists its rows as any log without a fit does" with s
     expect report.count(" -  kept\n") == 8 and report.ends_with(" -  kept outside\n")
   })
 }
+
+test "the sample in README.md, with both options" with scenarios {
+  with_log(readme_sample, () => {
+    expect run_command("log --summary --range -20:70 --refit") == CommandResult {
+      stdout: """
+        crystal 1042, nominal 10000000 Hz
+        251 records: 249 kept, 2 rejected
+        range -20 to 70 C: 69 kept samples outside
+
+        fit from -20 to 70 C: ppm = a0 + a1 x + a2 x^2 + a3 x^3, with x = T - 25
+          a0 =  2.673749959e-01
+          a1 = -2.697351474e-01
+          a2 = -3.018395847e-04
+          a3 =  1.000751159e-04
+        turnover at -3.99 C: maximum of 5.3951 ppm
+        turnover at 56.00 C: minimum of -5.4031 ppm
+        residuals: rms 0.0302 ppm, largest -0.1056 ppm at offset 504
+        refit: 176 samples used, 4 left out
+
+        1 activity dip (past 1 ppm, at most 5 C wide)
+          dip 1: 50 to 52 C, 4 samples, peak -3.1804 ppm at offset 1098
+        samples past the threshold: 4 in dips, 0 elsewhere
+
+        """,
+    }
+  })
+}
