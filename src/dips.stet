@@ -133,6 +133,7 @@ fn measure(log: CounterLog, curve: Curve, threshold: F64) -> (List<Level>, Size)
 
   var levels = List.filled(floats.rank_count, Level.unsampled), over_count: Size = 0
   for index in 0..log.size() {
+    // The count is that of the records that have been read so far.
     invariant over_count == count_past(log, curve, threshold, index)
 
     // Each level has the count of the records that have been read so far,

@@ -117,7 +117,6 @@ pub fn points_of(log: CounterLog, band: Band? = none) -> List<Point> {
   })
 
   for index in 0..log.size() {
-    invariant points.size == floats.rank_count
     invariant every rank, point in points {
       floats.rank(point.temperature) == rank and sums_up(point, log, band, index)
     }

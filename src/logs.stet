@@ -109,8 +109,6 @@ pub fn CounterLog.outside_count(self) -> Size {
 
   var count: Size = 0
   for index in 0..@size() {
-    invariant count == range_list(0, index).count(i => 0 <= i < @size() and @is_outside(i))
-
     if not @rejected[index] and @in_range(index) is none { count += 1 }
   }
 

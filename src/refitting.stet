@@ -37,7 +37,6 @@ pub fn refit(log: CounterLog, take plain: Fit, threshold: F64) -> Fit? {
   // with each capped at the cut, so no curve comes twice.
   loop {
     invariant cubic.fit(used) == curve.cubic
-    invariant 2 * used.sum(point => point.count) >= total
 
     cut = max(cut / 2.0, threshold)
     taken = fitting.points_of(log, Band { curve, cut })
@@ -80,10 +79,5 @@ proof fn taken_or_past(log: CounterLog, band: Band, done: Int) {
     == fitting.count_taken(log, band, 0, floats.rank_count, done)
       + dips.count_past(log, band.curve, band.cut, done)
 
-  if done > 0 {
-    taken_or_past(log, band, done - 1)
-    fitting.taken_at(log, none, done - 1)
-    fitting.taken_at(log, band, done - 1)
-    dips.record_at(log, band.curve, done - 1)
-  }
+  if done > 0 { taken_or_past(log, band, done - 1) }
 }

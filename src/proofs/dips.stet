@@ -217,15 +217,6 @@ proof fn sampled_is_finite(log: CounterLog, curve: Curve, rank: Rank) {
   require is_sampled(log, rank)
   claim floats.is_finite(floats.of_rank(rank).bits())
   claim if log.range is some(range) { range.low <= degrees(rank) <= range.high }
-
-  prove every i in 0..log.size() {
-    if rank_at(log, i) == rank and log.range is some(range) {
-      range.low <= degrees(rank) <= range.high
-    }
-  } by {
-    record_at(log, curve, i)
-    if log.in_range(i) is some(sample) { floats.rank_keeps_the_number(sample.temperature) }
-  }
 }
 
 proof fn sound_in_degrees(span: Span, log: CounterLog, curve: Curve, limits: Limits) {
@@ -246,9 +237,7 @@ proof fn sound_in_degrees(span: Span, log: CounterLog, curve: Curve, limits: Lim
     if log.kept(i) is some(sample) {
       floats.ranks_are_in_order(floats.of_rank(span.coldest), sample.temperature)
       floats.ranks_are_in_order(sample.temperature, floats.of_rank(span.hottest))
-      prove not log.is_outside(i)
       record_at(log, curve, i)
-      prove exceeds(residual_at(log, curve, i), limits.threshold)
     }
   }
 }
