@@ -1,14 +1,20 @@
 # Notes
 
 ## Open questions
-None.
+- **Should `--join` reach across a sample that's within the threshold?** By the ticket's two
+  conditions it would. But the joined dip would then cover that sample, which SPEC.md and rule 5
+  forbid, and the ticket doesn't lift that rule. So for now such dips stay apart. That leaves an
+  S-shaped dip in two if it was sampled where it crosses the curve, and a ragged one in pieces
+  wherever it comes back within the threshold. To join those, the rule would have to be about a
+  dip's pieces, and not all that lies between its ends.
 
 ## Rules that must always hold
 1. A sample is thrown out exactly when one of its two floats has an all-ones exponent or is subnormal.
 2. A kept sample's value is exactly the number that its bits name.
 3. Record i is read from, and reported at, the header's size plus six times i.
 4. A truncated tail is reported, and never decoded.
-5. A flagged dip covers only kept samples whose residual exceeds the threshold.
+5. A flagged dip covers only kept samples whose residual exceeds the threshold. That goes for a
+   joined dip too, so `--join` never joins two that have any other kept sample between them.
 6. No narrow span of such samples in range goes unflagged. Without `--range`, every kept sample is
    in range.
 7. The curve is the least-squares cubic through the samples in range, and nothing else moves it.
@@ -19,6 +25,9 @@ None.
 9. A sample outside the range moves no curve, residual or span.
 10. Neither `--range` nor `--refit` changes which samples are kept or rejected, or their values or
     offsets.
+11. Joining moves no curve or residual.
+12. Every sample that's in a dip without `--join` is in exactly one with it.
+13. No dip is wider than the width limit, joined or not.
 
 ## Other rules that a user would notice
 - The header has no record count. So a log that's cut between two records looks whole, and if two
@@ -27,9 +36,9 @@ None.
 - One sample within the threshold keeps its temperature out of every span, wherever it is in the
   log. The others there are still marked and counted. So a dip on only one pass of a sweep that goes
   up and back down may not be flagged.
-- A span ends where the residual changes sign, so an S-shaped dip is flagged as two. A temperature
-  with samples past the threshold on both sides takes the side of its largest residual, or of
-  the first in the log if they tie.
+- A span ends where the residual changes sign, so an S-shaped dip is flagged as two unless `--join`
+  joins them. A temperature with samples past the threshold on both sides takes the side of its
+  largest residual, or of the first in the log if they tie.
 - Of a span's samples that tie for its peak, the coldest is named, and then the first in the log.
 - A single sample can be a dip, of width 0, and so can a narrow span at either end of the sweep.
 - A span's width runs from its coldest sample to its hottest, however far apart the samples are.
@@ -46,3 +55,5 @@ None.
 - If there's no plain fit, `--refit` changes nothing in the report.
 - A sample that a refit leaves out gets its residual however large that is. It's printed in full,
   with no exponent, though only its first 15 digits or so mean anything.
+- DEGREES in `--join` is read as a 64-bit float, and compared with the exact gap between two dips.
+  Two dips never share a temperature, so `--join 0` joins nothing.
