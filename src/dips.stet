@@ -14,8 +14,9 @@ import ./logs { CounterLog }
 import ./records { Record }
 
 pub data Limits {
-  threshold: F64,  // In ppm, on either side of the curve.
-  max_width: F64,  // In °C, from a dip's coldest sample to its hottest.
+  threshold: F64,        // In ppm, on either side of the curve.
+  max_width: F64,        // In °C, from a dip's coldest sample to its hottest.
+  max_gap: F64? = none,  // In °C, between the pieces of one dip. If it's none, no dips are joined.
 }
 
 // The kept samples of some temperatures, all of which are past the threshold.
@@ -26,7 +27,8 @@ pub data Outliers {
 }
 
 // A longest span of temperatures whose kept samples are all past the threshold, and whose peaks are
-// on one side of the curve. There's a sample at each end.
+// on one side of the curve. There's a sample at each end. A joined dip is several of those in a
+// row.
 pub data Span { coldest: Rank, hottest: Rank, outliers: Outliers }
 
 pub type Findings {
@@ -101,15 +103,20 @@ pub fn find(log: CounterLog, curve: Curve, limits: Limits) -> Findings {
   }
 
   proof joined_are_apart(spans, levels, log, curve, limits.threshold)
+  var dips = spans.filter(span => span.width() <= limits.max_width)
+  if limits.max_gap is some(gap) { dips = join_pieces(dips, levels, gap, limits.max_width) }
   Findings {
-    dips: spans.filter(span => span.width() <= limits.max_width),
+    dips,
     too_wide: spans.filter(span => not (span.width() <= limits.max_width)),
     over_count,
   }
 }
 
-pub fn Span.width(self) -> F64 {
-  floats.value(floats.of_rank(@hottest)) - floats.value(floats.of_rank(@coldest))
+pub fn Span.width(self) -> F64 { distance(@coldest, @hottest) }
+
+// In °C.
+fn distance(colder: Rank, hotter: Rank) -> F64 {
+  floats.value(floats.of_rank(hotter)) - floats.value(floats.of_rank(colder))
 }
 
 // Returns the position in `dips` of the one that covers a kept sample.
@@ -205,6 +212,26 @@ fn join(levels: [Level]) -> List<Span> {
   }
 
   spans
+}
+
+// Joins each dip to the one before it, if it's near enough and the two together are narrow enough.
+// A dip may cover no sample that's within the threshold, so one of those keeps two dips apart.
+fn join_pieces(pieces: [Span], levels: [Level], max_gap: F64, max_width: F64) -> List<Span> {
+  var dips = List<Span>()
+  for piece in pieces {
+    if dips.last() is some(last)
+        and distance(last.hottest, piece.coldest) <= max_gap
+        and distance(last.coldest, piece.hottest) <= max_width
+        and levels[last.hottest..piece.coldest].all(level => level is not :within) {
+      edit dip = dips[dips.size - 1]
+      dip.hottest = piece.hottest
+      dip.outliers = dip.outliers.plus(piece.outliers)
+    } else {
+      dips.push(piece)
+    }
+  }
+
+  dips
 }
 
 fn Outliers.is_above(self) -> Bool { @peak_residual > 0.0 }

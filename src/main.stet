@@ -19,6 +19,7 @@ data Options {
   log: cli.FileOrDash,         // the log, or - for standard input
   threshold: Threshold = 1.0,  // how far from the curve a dip's samples have to be
   max_width: Width = 5.0,      // the widest span of temperature that counts as a dip
+  join: Width?,                // report dips that are at most this far apart as one
   range: Range?,               // use only the samples from LOW to HIGH degrees
   refit: Bool,                 // leave the samples past the threshold out of the fit
   summary: Bool,               // leave out the line for each record
@@ -28,6 +29,7 @@ Options is cli.Cli {
   log as "LOG",
   threshold as "-t --threshold PPM",
   max_width as "-w --max-width DEGREES",
+  join as "--join DEGREES",
   range as "--range LOW:HIGH",
   summary as "-s --summary"
 }
@@ -66,7 +68,12 @@ fn main() -> u8 {
   }
 
   log = logs.decode(bytes, options.range) catch e { return io.report(2, "fclog: {e}") }
-  limits = Limits { threshold: options.threshold, max_width: options.max_width }
+  limits = Limits {
+    threshold: options.threshold,
+    max_width: options.max_width,
+    max_gap: options.join,
+  }
+
   outcome = analyze(log, limits, options.refit)
   print_report(log, outcome, not options.summary) catch e {
     return io.report(3, "fclog: the report is incomplete: {e}")

@@ -72,7 +72,9 @@ fn add_fit(edit out: Text, fit: Fit) {
 
 fn add_dips(edit out: Text, log: CounterLog, limits: Limits, findings: Findings) {
   out.add("\n{findings.dips.size.with_noun("activity dip", "activity dips")} ")
-  out.add("(past {limits.threshold} ppm, at most {limits.max_width} C wide)\n")
+  out.add("(past {limits.threshold} ppm, at most {limits.max_width} C wide")
+  if limits.max_gap is some(gap) { out.add(", joined within {gap} C") }
+  out.add(")\n")
   for at, dip in findings.dips { out.add("  dip {at + 1}: {describe(log, dip)}\n") }
   for span in findings.too_wide { out.add("  too wide for a dip: {describe(log, span)}\n") }
 
