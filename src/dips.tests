@@ -15,12 +15,12 @@ fn plain(spans: [Span]) -> List<(F64, F64, Int, F64)> {
 }
 
 // The curve is flat, so a deviation is its own residual.
-fn findings(rows: [(F64, F64)]) -> Findings {
+fn findings(rows: [(F64, F64)], max_gap: F64? = none) -> Findings {
   zeros = sample_logs.of_numbers(List.filled_by(4, i => (F64(i), 0.0)))
   flat = cubic.fit(fitting.points_of(logs.decode(zeros))) else panic("there are enough points")
   bytes = sample_logs.of_numbers(rows)
   log = logs.decode(bytes)
-  find(log, Curve(flat, fitting.points_of(log)), Limits { threshold: 1.0, max_width: 2.0 })
+  find(log, Curve(flat, fitting.points_of(log)), Limits { threshold: 1.0, max_width: 2.0, max_gap })
 }
 
 test "a residual that only equals the threshold is in no dip" {
@@ -87,6 +87,54 @@ test "the spans are those that trying every pair of ends finds" (
   found = findings(rows.map(((t, ppm)) => (F64(t), ppm.map(it => F64(it)) else F64.nan())))
   expect plain(found.dips) == dips and plain(found.too_wide) == too_wide
   expect found.over_count == kept.count(((_, ppm)) => ppm.abs() > 1)
+}
+
+test "a gap or a width of just the limit is joined, and a larger one isn't" {
+  expect plain(findings([(-1.0, 2.0), (0.0, -3.0), (1.0, 2.0)], 1.0).dips) == [(-1.0, 1.0, 3, -3.0)]
+  expect findings([(0.0, 2.0), (1.0009765625, -3.0)], 1.0).dips.size == 2
+  expect findings([(0.0, 2.0), (2.001953125, -3.0)], 9.0).dips.size == 2
+}
+
+test "dips on both sides of a span that's too wide aren't joined" {
+  rows = [(0.0, 2.0), (0.25, -2.0), (2.5, -2.0), (2.75, 2.0)]
+  expect findings(rows, 9.0) == findings(rows)
+}
+
+type MaxGap = Int where 0 <= it <= 5
+
+// The temperatures and the gap are in half degrees here, so that a dip can have five pieces.
+test "joining goes from cold to hot, and loses no sample" (
+  halves: List<(Degrees, Deviation)>,
+  gap: MaxGap,
+) {
+  rows = halves.map(((t, ppm)) => (F64(t) / 2.0, F64(ppm)))
+  (apart, joined) = (findings(rows), findings(rows, F64(gap) / 2.0))
+  var groups = List<List<(F64, F64, Int, F64)>>()
+  for piece in plain(apart.dips) {
+    if groups.last() is some(group)
+        and piece.0 - group[group.size - 1].1 <= F64(gap) / 2.0
+        and piece.1 - group[0].0 <= 2.0
+        and rows.all(((t, ppm)) => ppm.abs() > 1.0 or not (group[0].0 <= t <= piece.1)) {
+      groups[groups.size - 1].push(piece)
+    } else {
+      groups.push([piece])
+    }
+  }
+
+  expect plain(joined.dips) == groups.map(
+    group => (
+      group[0].0,
+      group[group.size - 1].1,
+      group.sum(piece => piece.2),
+      group.sorted_by(piece => (-piece.3.abs(), piece.0))[0].3,
+    )
+  )
+
+  expect joined.too_wide == apart.too_wide and joined.over_count == apart.over_count
+  for (t, _) in rows {
+    expect plain(joined.dips).count(dip => dip.0 <= t <= dip.1)
+      == plain(apart.dips).count(dip => dip.0 <= t <= dip.1)
+  }
 }
 
 // The curve is the one that's fitted to the rows.

@@ -78,6 +78,20 @@ def spans_of(samples, threshold):
     return [sum(run, []) for key, run in groupby(levels, side) if key is not None]
 
 
+def joined(pieces, samples, threshold, gap):
+    """The ticket's two conditions, and the rule that a dip covers only samples past the threshold."""
+    dips = pieces[:1]
+    for piece in pieces[1:]:
+        both = dips[-1] + piece
+        covered = [s for s in samples if both[0].t <= s.t <= both[-1].t]
+        is_near = piece[0].t - dips[-1][-1].t <= gap and both[-1].t - both[0].t <= 5
+        if is_near and all(distance(s) > threshold for s in covered):
+            dips[-1] = both
+        else:
+            dips.append(piece)
+    return dips
+
+
 def count(samples):
     return sum(sample.repeats for sample in samples)
 
@@ -86,7 +100,7 @@ def exactly(t):
     return f"{Decimal(float(t)):f}"
 
 
-def model(log, threshold, ends, refits):
+def model(log, threshold, ends, refits, gap):
     """Yields each line after the count of records: its text, and the exact number for each # in it."""
     inside = [row for row in log if is_in(ends, row[0])]
     if ends:
@@ -122,9 +136,12 @@ def model(log, threshold, ends, refits):
 
     spans = spans_of(samples, threshold)
     dips = [span for span in spans if span[-1].t - span[0].t <= 5]
+    too_wide = [span for span in spans if span not in dips]
+    if gap is not None:
+        dips = joined(dips, samples, threshold, gap)
     yield rf"{len(dips)} activity dips? \(.*\)",
     names = [f"dip {n + 1}" for n in range(len(dips))] + ["too wide for a dip"] * len(spans)
-    for name, span in zip(names, dips + [span for span in spans if span not in dips]):
+    for name, span in zip(names, dips + too_wide):
         extent = f"{exactly(span[0].t)} to {exactly(span[-1].t)}"
         top = peak(span)
         yield f"{name}: {extent} C, {count(span):,} samples?, peak # ppm at offset {top.offset}", top.residual
@@ -144,14 +161,15 @@ def is_right(line, text, *numbers):
     )
 
 
-def mistake(log, threshold, ends=None, refits=False):
+def mistake(log, threshold, ends=None, refits=False, gap=None):
     """Returns the first line of the summary that's wrong, if any is."""
     body = b"".join(struct.pack("<eeH", ppm, t, 0) * repeats for t, ppm, repeats in log)
     command = [os.environ["PROGRAM"], "-", "--summary", "--threshold", repr(threshold)]
     command += ["--refit"] * refits + (["--range", f"{ends[0]}:{ends[1]}"] if ends else [])
+    command += ["--join", repr(gap)] if gap is not None else []
     run = subprocess.run(command, input=HEADER + body, capture_output=True)
     lines = [" ".join(line.split()) for line in run.stdout.decode().splitlines()[2:] if line]
-    expected = list(model(log, Fraction(threshold), ends, refits))
+    expected = list(model(log, Fraction(threshold), ends, refits, gap))
     assert run.returncode == (1 if expected[-1][0].startswith("no fit") else 0), (log, run)
     for line, wanted in zip(lines, expected):
         if not is_right(line, *wanted):
@@ -224,8 +242,20 @@ def far_pair(rng):
     return log + [(far, rng.randint(9, 999), 1), (far, -rng.randint(9, 999), 1)]
 
 
+def ragged(rng):
+    """A flat sweep in any order, with a stretch that jumps about and is sometimes on the curve."""
+    start = rng.randint(-30, 60)
+    log = [(t, 0, 3) for t in range(-40, 86, 15)]
+    log += [(start + rng.randint(0, 40) / 4, rng.choice([-6, -4, -4, 0, 4, 4, 6]), 1) for _ in range(14)]
+    return rng.sample(log, len(log))
+
+
 def runs(kind, log, rng):
-    """The threshold, the range and whether to refit, for each run on a log."""
+    """The threshold, the range, whether to refit and the gap to join within, for each run on a log."""
+    if kind is ragged:
+        yield 1.0, None, False, rng.choice([0.0, 0.25, 1.0, 9.0])
+        yield 1.0, rng.choice([None, (-25, 55)]), True, rng.choice([0.5, 2.0, 9.0])
+        return
     yield from ((threshold,) for threshold in thresholds(log, rng))
     yield 1.0, None, True
     if kind is with_dips:
@@ -237,7 +267,7 @@ def runs(kind, log, rng):
 rng = random.Random(1)
 wrong = Counter()
 kinds = [(ties, 100), (turning_at_an_end, 100), (crowded, 200), (stuck, 100), (soak, 4)]
-for kind, draws in kinds + [(with_dips, 60), (far_pair, 60)]:
+for kind, draws in kinds + [(with_dips, 60), (far_pair, 60), (ragged, 40)]:
     for _ in range(draws):
         rows = kind(rng)
         if len({t for t, _, _ in rows}) < 4:

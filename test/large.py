@@ -76,3 +76,12 @@ body = b"".join(struct.pack("<eeH", 4, t, 0) * 100_000 for t in range(100)) + st
 command = [PROGRAM, "-", "-s", "--refit", "-t", "1e-300"]
 summary = subprocess.run(command, input=HEADER + body, capture_output=True, check=True, timeout=30).stdout
 assert b"refit: 10,000,000 samples used, 1 left out" in summary, summary
+
+# Every normal temperature is a dip by itself, on the other side of the curve from its neighbors.
+patterns = [*range(0xFBFF, 0x83FF, -1), *range(0x400, 0x7C00)]
+body = b"".join(struct.pack("<eHH", 8 * (-1) ** i, bits, 0) for i, bits in enumerate(patterns)) * 100
+code, summary, last = run(body)
+assert code == 0 and "\n61,440 activity dips " in summary, summary[:999]
+code, summary, last = run(body, "--join", "32", "-w", "131008")
+assert code == 0 and "dip 1: -65504 to 65504 C, 6,144,000 samples" in summary, summary[:999]
+assert "\n1 activity dip " in summary and last[-3:] == ["kept", "dip", "1"], last
