@@ -44,6 +44,10 @@ spec fn is_covered(spans: [Span], rank: Int) -> Bool {
   any span in spans { is_inside(span, rank) }
 }
 
+spec fn is_part_of(piece: Span, dip: Span) -> Bool {
+  dip.coldest <= piece.coldest and piece.hottest <= dip.hottest
+}
+
 // Whether the spans go from cold to hot, and no two overlap.
 spec fn is_in_order(spans: [Span]) -> Bool {
   every j, span in spans {
@@ -91,9 +95,16 @@ spec fn has_its_peak(span: Span, log: CounterLog, curve: Curve) -> Bool {
     and every i in 0..log.size() {
       if is_inside(span, rank_at(log, i)) {
         residual_at(log, curve, i).abs() <= peak.peak_residual.abs()
-          and takes_side(span, log, curve, rank_at(log, i))
       }
     }
+}
+
+spec fn is_one_sided(span: Span, log: CounterLog, curve: Curve) -> Bool {
+  opaque
+
+  every i in 0..log.size() {
+    if is_inside(span, rank_at(log, i)) { takes_side(span, log, curve, rank_at(log, i)) }
+  }
 }
 
 // Whether a sample between two spans is within the threshold, or turns to the curve's other side.

@@ -57,15 +57,24 @@ pub fn find(log: CounterLog, curve: Curve, limits: Limits) -> Findings {
     }
   }
 
-  // A span's peak is its sample that's farthest from the curve, and it stays on that side.
+  // A span's peak is its sample that's farthest from the curve.
   claim every span in result.dips { has_its_peak(span, log, curve) }
   claim every span in result.too_wide { has_its_peak(span, log, curve) }
 
-  // No span stops short, so a wide one can't be cut up into dips.
-  claim are_apart(result.dips, result.dips, log, curve, limits.threshold)
-  claim are_apart(result.dips, result.too_wide, log, curve, limits.threshold)
-  claim are_apart(result.too_wide, result.dips, log, curve, limits.threshold)
+  // It stays on that side, unless it's joined from pieces.
+  claim if limits.max_gap is none {
+    every span in result.dips { is_one_sided(span, log, curve) }
+  }
+
+  claim every span in result.too_wide { is_one_sided(span, log, curve) }
+
+  // No span stops short, so a wide one can't be cut up into dips. A joined dip has no one side.
   claim are_apart(result.too_wide, result.too_wide, log, curve, limits.threshold)
+  claim if limits.max_gap is none {
+    are_apart(result.dips, result.dips, log, curve, limits.threshold)
+      and are_apart(result.dips, result.too_wide, log, curve, limits.threshold)
+      and are_apart(result.too_wide, result.dips, log, curve, limits.threshold)
+  }
 
   // Nor can a part of a wide span be flagged as well.
   claim every dip in result.dips {
@@ -83,33 +92,29 @@ pub fn find(log: CounterLog, curve: Curve, limits: Limits) -> Findings {
 
   (levels, over_count) = measure(log, curve, limits.threshold)
   spans = join(levels)
-  prove every span in spans { is_sound(span, log, curve, limits.threshold) } by {
-    joined_is_sound(span, levels, log, curve, limits.threshold)
+  prove every span in spans { is_right(span, log, curve, limits) } by {
+    made_is_right(span, levels, log, curve, limits)
   }
 
-  prove every span in spans {
-    covers_only_excess(span, log, curve, limits.threshold)
-      and is_narrow(span, limits.max_width) == (span.width() <= limits.max_width)
-  } by {
-    sound_in_degrees(span, log, curve, limits)
-  }
-
-  prove every span in spans { has_its_peak(span, log, curve) } by {
-    joined_has_its_peak(span, levels, log, curve, limits.threshold)
-  }
-
-  prove every span in spans { has_its_count(span, log) } by {
-    levels_add_up(levels, log, span.coldest, span.hottest + 1)
+  prove every span in spans { is_one_sided(span, log, curve) } by {
+    joined_is_one_sided(span, levels, log, curve, limits.threshold)
   }
 
   proof joined_are_apart(spans, levels, log, curve, limits.threshold)
   var dips = spans.filter(span => span.width() <= limits.max_width)
-  if limits.max_gap is some(gap) { dips = join_pieces(dips, levels, gap, limits.max_width) }
-  Findings {
-    dips,
-    too_wide: spans.filter(span => not (span.width() <= limits.max_width)),
-    over_count,
+  too_wide = spans.filter(span => not (span.width() <= limits.max_width))
+  prove are_all_found(dips, too_wide, levels)
+  if limits.max_gap is some(gap) {
+    spec pieces = dips
+    dips = join_pieces(dips, levels, gap, limits.max_width)
+    proof joining_keeps_all(dips, pieces, too_wide, levels)
   }
+
+  prove every dip in dips { is_right(dip, log, curve, limits) } by {
+    made_is_right(dip, levels, log, curve, limits)
+  }
+
+  Findings { dips, too_wide, over_count }
 }
 
 pub fn Span.width(self) -> F64 { distance(@coldest, @hottest) }
@@ -180,7 +185,7 @@ fn join(levels: [Level]) -> List<Span> {
   }
 
   claim is_in_order(result) and are_split(result, levels)
-  claim every span in result { is_made_of(span, levels) }
+  claim every span in result { is_made_of(span, levels) and keeps_side(span, levels) }
   claim every rank, level in levels {
     if level is :over(_) { is_covered(result, rank) }
   }
@@ -188,7 +193,10 @@ fn join(levels: [Level]) -> List<Span> {
   var spans = List<Span>(), is_open = false
   for rank, level in levels {
     invariant is_in_order(spans) and are_split(spans, levels)
-    invariant every span in spans { span.hottest < rank and is_made_of(span, levels) }
+    invariant every span in spans {
+      span.hottest < rank and is_made_of(span, levels) and keeps_side(span, levels)
+    }
+
     invariant if spans.size > 0 {
       is_latest(spans[spans.size - 1], levels, rank, is_open)
     } else {
@@ -215,14 +223,43 @@ fn join(levels: [Level]) -> List<Span> {
 }
 
 // Joins each dip to the one before it, if it's near enough and the two together are narrow enough.
-// A dip may cover no sample that's within the threshold, so one of those keeps two dips apart.
+// A sample between them keeps them apart. It's either in a span that's too wide, or at a
+// temperature with one that's within the threshold, which no dip may cover.
 fn join_pieces(pieces: [Span], levels: [Level], max_gap: F64, max_width: F64) -> List<Span> {
+  proved require levels.size == floats.rank_count and is_in_order(pieces)
+  proved require every piece in pieces { is_made_of(piece, levels) and piece.width() <= max_width }
+  claim is_in_order(result)
+  claim every dip in result { is_made_of(dip, levels) and dip.width() <= max_width }
+  claim every piece in pieces {
+    any dip in result { is_part_of(piece, dip) }
+  }
+
+  claim every dip in result {
+    every rank in dip.coldest..dip.hottest + 1 {
+      if levels[rank] is not :unsampled { is_covered(pieces, rank) }
+    }
+  }
+
   var dips = List<Span>()
-  for piece in pieces {
+  for at, piece in pieces {
+    invariant is_in_order(dips) and (dips.size > 0) == (at > 0)
+    invariant if at > 0 { dips[dips.size - 1].hottest == pieces[at - 1].hottest }
+    invariant every dip in dips { is_made_of(dip, levels) and dip.width() <= max_width }
+    invariant every k in 0..at {
+      any dip in dips { is_part_of(pieces[k], dip) }
+    }
+
+    invariant every dip in dips {
+      every rank in dip.coldest..dip.hottest + 1 {
+        if levels[rank] is not :unsampled { is_covered(pieces, rank) }
+      }
+    }
+
     if dips.last() is some(last)
         and distance(last.hottest, piece.coldest) <= max_gap
         and distance(last.coldest, piece.hottest) <= max_width
-        and levels[last.hottest..piece.coldest].all(level => level is not :within) {
+        and levels[last.hottest + 1..piece.coldest].all(level => level is :unsampled) {
+      proof totals_add_up(levels, last.coldest, last.hottest + 1, piece.coldest, piece.hottest + 1)
       edit dip = dips[dips.size - 1]
       dip.hottest = piece.hottest
       dip.outliers = dip.outliers.plus(piece.outliers)

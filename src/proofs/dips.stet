@@ -59,7 +59,7 @@ spec fn is_joined(span: Span, levels: [Level]) -> Bool {
     and every rank in span.coldest..span.hottest + 1 { levels[rank] is not :within }
 }
 
-// Whether a span's peak is the largest of its levels' peaks, which are all on its side.
+// Whether a span's peak is the largest of its levels' peaks.
 spec fn is_peak_of(span: Span, levels: [Level]) -> Bool {
   peak = span.outliers
   span.hottest < levels.size
@@ -69,10 +69,15 @@ spec fn is_peak_of(span: Span, levels: [Level]) -> Bool {
         and identical(it.peak_residual, peak.peak_residual)
     })
     and every rank in span.coldest..span.hottest + 1 {
-      if levels[rank] is :over(it) {
-        is_on_side(span, it.peak_residual) and it.peak_residual.abs() <= peak.peak_residual.abs()
-      }
+      if levels[rank] is :over(it) { it.peak_residual.abs() <= peak.peak_residual.abs() }
     }
+}
+
+// Whether the peaks of a span's levels are all on its side.
+spec fn keeps_side(span: Span, levels: [Level]) -> Bool {
+  span.hottest < levels.size and every rank in span.coldest..span.hottest + 1 {
+    if levels[rank] is :over(it) { is_on_side(span, it.peak_residual) }
+  }
 }
 
 spec fn is_made_of(span: Span, levels: [Level]) -> Bool {
@@ -100,6 +105,16 @@ spec fn are_split(spans: [Span], levels: [Level]) -> Bool {
       any rank in spans[k - 1].hottest + 1..spans[k].coldest { levels.get(rank) is some(:within) }
     }
   }
+}
+
+// Whether each level that's over is in a dip or a span that's too wide, and none is in both.
+spec fn are_all_found(dips: [Span], too_wide: [Span], levels: [Level]) -> Bool {
+  (every rank, level in levels {
+    if level is :over(_) { is_covered(dips, rank) or is_covered(too_wide, rank) }
+  })
+    and every dip in dips {
+      every span in too_wide { dip.hottest < span.coldest or span.hottest < dip.coldest }
+    }
 }
 
 pub proof fn record_at(log: CounterLog, curve: Curve, i: Int) {
@@ -143,11 +158,48 @@ proof fn joined_has_its_peak(
   prove every i in 0..log.size() {
     if is_inside(span, rank_at(log, i)) {
       residual_at(log, curve, i).abs() <= span.outliers.peak_residual.abs()
-        and takes_side(span, log, curve, rank_at(log, i))
     }
   } by {
     prove shows(levels[rank_at(log, i)], log, curve, threshold, rank_at(log, i), log.size())
   }
+}
+
+proof fn joined_is_one_sided(
+  span: Span,
+  levels: [Level],
+  log: CounterLog,
+  curve: Curve,
+  threshold: F64,
+) {
+  require is_measured(levels, log, curve, threshold)
+  require is_joined(span, levels), keeps_side(span, levels)
+  claim is_one_sided(span, log, curve)
+
+  prove every i in 0..log.size() {
+    if is_inside(span, rank_at(log, i)) { takes_side(span, log, curve, rank_at(log, i)) }
+  } by {
+    prove shows(levels[rank_at(log, i)], log, curve, threshold, rank_at(log, i), log.size())
+  }
+}
+
+// What holds of every span, whether or not it's joined from pieces.
+spec fn is_right(span: Span, log: CounterLog, curve: Curve, limits: Limits) -> Bool {
+  is_sound(span, log, curve, limits.threshold)
+    and covers_only_excess(span, log, curve, limits.threshold)
+    and is_narrow(span, limits.max_width) == (span.width() <= limits.max_width)
+    and has_its_peak(span, log, curve)
+    and has_its_count(span, log)
+}
+
+proof fn made_is_right(span: Span, levels: [Level], log: CounterLog, curve: Curve, limits: Limits) {
+  require is_measured(levels, log, curve, limits.threshold), is_made_of(span, levels)
+  require every rank, level in levels { is_counted(level, log, rank, log.size()) }
+  claim is_right(span, log, curve, limits)
+
+  joined_is_sound(span, levels, log, curve, limits.threshold)
+  sound_in_degrees(span, log, curve, limits)
+  joined_has_its_peak(span, levels, log, curve, limits.threshold)
+  levels_add_up(levels, log, span.coldest, span.hottest + 1)
 }
 
 proof fn joined_are_apart(
@@ -158,7 +210,7 @@ proof fn joined_are_apart(
   threshold: F64,
 ) {
   require is_measured(levels, log, curve, threshold), is_in_order(spans), are_split(spans, levels)
-  require every span in spans { is_joined(span, levels) and is_peak_of(span, levels) }
+  require every span in spans { is_joined(span, levels) and keeps_side(span, levels) }
   claim are_apart(spans, spans, log, curve, threshold)
 
   prove every k, a in spans {
@@ -174,6 +226,32 @@ proof fn joined_are_apart(
     if not is_on_side(a, next.outliers.peak_residual) {
       level_parts(a, b, levels[next.coldest], next.coldest, log, curve, threshold)
     }
+  }
+}
+
+proof fn joining_keeps_all(dips: [Span], pieces: [Span], too_wide: [Span], levels: [Level]) {
+  require are_all_found(pieces, too_wide, levels)
+  require every span in too_wide { is_joined(span, levels) }
+  require every piece in pieces {
+    any dip in dips { is_part_of(piece, dip) }
+  }
+
+  require every dip in dips { is_joined(dip, levels) }
+  require every dip in dips {
+    every rank in dip.coldest..dip.hottest + 1 {
+      if levels[rank] is not :unsampled { is_covered(pieces, rank) }
+    }
+  }
+
+  claim are_all_found(dips, too_wide, levels)
+
+  // If they overlapped, the hotter of their cold ends would be a sampled level in both.
+  prove every dip in dips {
+    every span in too_wide { dip.hottest < span.coldest or span.hottest < dip.coldest }
+  } by {
+    rank = max(dip.coldest, span.coldest)
+    prove levels[rank] is :over(_)
+    prove if is_inside(dip, rank) { is_covered(pieces, rank) }
   }
 }
 
@@ -204,6 +282,16 @@ proof fn levels_add_up(levels: [Level], log: CounterLog, from: Int, to: Int) {
     levels_add_up(levels, log, from, to - 1)
     counts_add_up(log, from, to - 1, to, log.size())
   }
+}
+
+// The totals of two runs of levels, `a..b` and `c..d`, with nothing sampled between them.
+proof fn totals_add_up(levels: [Level], a: Int, b: Int, c: Int, d: Int) {
+  require 0 <= a <= b <= c <= d <= levels.size
+  require every rank in b..c { levels[rank] is :unsampled }
+  decreases d - b
+  claim total(levels, a, d) == total(levels, a, b) + total(levels, c, d)
+
+  if b < d { totals_add_up(levels, a, b, min(c, d - 1), d - 1) }
 }
 
 proof fn counts_add_up(log: CounterLog, from: Int, middle: Int, to: Int, done: Int) {
