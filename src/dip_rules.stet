@@ -1,6 +1,6 @@
 // The terms that the claims about dips use. They go by the log's records, and share no code with
-// the search except `in_range`, `floats.rank` and `floats.of_rank`, which have their own claims,
-// and the curve.
+// the search except `in_range`, `distance`, `floats.rank` and `floats.of_rank`, which have their
+// own claims, and the curve.
 part of dips
 
 // The rank of record i's temperature, or -1 if there's no such sample in range.
@@ -46,6 +46,55 @@ spec fn is_covered(spans: [Span], rank: Int) -> Bool {
 
 spec fn is_part_of(piece: Span, dip: Span) -> Bool {
   dip.coldest <= piece.coldest and piece.hottest <= dip.hottest
+}
+
+// Whether a dip starts where a piece does, and ends where one does.
+spec fn has_ends_of(dip: Span, pieces: [Span]) -> Bool {
+  (any piece in pieces { piece.coldest == dip.coldest })
+    and any piece in pieces { piece.hottest == dip.hottest }
+}
+
+// Whether each of a dip's pieces is at most `max_gap` above the one before.
+spec fn has_small_gaps(dip: Span, pieces: [Span], max_gap: F64) -> Bool {
+  every k in 1..pieces.size {
+    if is_part_of(pieces[k - 1], dip) and is_part_of(pieces[k], dip) {
+      distance(pieces[k - 1].hottest, pieces[k].coldest) <= max_gap
+    }
+  }
+}
+
+// Whether every piece is in a dip, and each dip is a row of pieces that are near each other.
+spec fn are_joined_from(dips: [Span], pieces: [Span], max_gap: F64) -> Bool {
+  (every piece in pieces {
+    any dip in dips { is_part_of(piece, dip) }
+  })
+    and every dip in dips {
+      has_ends_of(dip, pieces) and has_small_gaps(dip, pieces, max_gap)
+    }
+}
+
+// Whether a piece is at most `max_gap` above a dip, and the two together are narrow enough.
+spec fn is_near(dip: Span, piece: Span, max_gap: F64, max_width: F64) -> Bool {
+  dip.hottest < piece.coldest
+    and distance(dip.hottest, piece.coldest) <= max_gap
+    and distance(dip.coldest, piece.hottest) <= max_width
+}
+
+// Whether only a sample between them ever keeps a near piece out of a dip.
+spec fn are_fully_joined(
+  dips: [Span],
+  pieces: [Span],
+  log: CounterLog,
+  max_gap: F64,
+  max_width: F64,
+) -> Bool {
+  every dip in dips {
+    every piece in pieces {
+      if is_near(dip, piece, max_gap, max_width) {
+        any i in 0..log.size() { dip.hottest < rank_at(log, i) < piece.coldest }
+      }
+    }
+  }
 }
 
 // Whether the spans go from cold to hot, and no two overlap.

@@ -117,10 +117,26 @@ pub fn find(log: CounterLog, curve: Curve, limits: Limits) -> Findings {
   Findings { dips, too_wide, over_count }
 }
 
+// How the findings with a gap to join within compare with those without one.
+pub proof fn joining_follows_its_rules(log: CounterLog, curve: Curve, limits: Limits, gap: F64) {
+  claim if find(log, curve, Limits { ..limits, max_gap: none }) returns apart
+      and find(log, curve, Limits { ..limits, max_gap: gap }) returns joined {
+    identical(joined.too_wide, apart.too_wide)
+      and joined.over_count == apart.over_count
+      and are_joined_from(joined.dips, apart.dips, gap)
+      and are_fully_joined(joined.dips, apart.dips, log, gap, limits.max_width)
+  }
+}
+
 pub fn Span.width(self) -> F64 { distance(@coldest, @hottest) }
 
 // In °C.
 fn distance(colder: Rank, hotter: Rank) -> F64 {
+  claim if floats.is_finite(floats.of_rank(colder).bits())
+      and floats.is_finite(floats.of_rank(hotter).bits()) {
+    identical(result, degrees(hotter) - degrees(colder))
+  }
+
   floats.value(floats.of_rank(hotter)) - floats.value(floats.of_rank(colder))
 }
 
@@ -230,15 +246,9 @@ fn join_pieces(pieces: [Span], levels: [Level], max_gap: F64, max_width: F64) ->
   proved require every piece in pieces { is_made_of(piece, levels) and piece.width() <= max_width }
   claim is_in_order(result)
   claim every dip in result { is_made_of(dip, levels) and dip.width() <= max_width }
-  claim every piece in pieces {
-    any dip in result { is_part_of(piece, dip) }
-  }
-
-  claim every dip in result {
-    every rank in dip.coldest..dip.hottest + 1 {
-      if levels[rank] is not :unsampled { is_covered(pieces, rank) }
-    }
-  }
+  claim are_joined_from(result, pieces, max_gap)
+  claim every dip in result { adds_no_level(dip, pieces, levels) }
+  claim every dip in result { is_complete(dip, pieces, levels, max_gap, max_width) }
 
   var dips = List<Span>()
   for at, piece in pieces {
@@ -250,9 +260,12 @@ fn join_pieces(pieces: [Span], levels: [Level], max_gap: F64, max_width: F64) ->
     }
 
     invariant every dip in dips {
-      every rank in dip.coldest..dip.hottest + 1 {
-        if levels[rank] is not :unsampled { is_covered(pieces, rank) }
-      }
+      has_ends_of(dip, pieces) and has_small_gaps(dip, pieces, max_gap)
+    }
+
+    invariant every dip in dips { adds_no_level(dip, pieces, levels) }
+    invariant every j in 0..dips.size - 1 {
+      is_complete(dips[j], pieces, levels, max_gap, max_width)
     }
 
     if dips.last() is some(last)

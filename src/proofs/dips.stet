@@ -117,6 +117,28 @@ spec fn are_all_found(dips: [Span], too_wide: [Span], levels: [Level]) -> Bool {
     }
 }
 
+// Whether each sampled level in a dip is in one of the pieces.
+spec fn adds_no_level(dip: Span, pieces: [Span], levels: [Level]) -> Bool {
+  dip.hottest < levels.size and every rank in dip.coldest..dip.hottest + 1 {
+    if levels[rank] is not :unsampled { is_covered(pieces, rank) }
+  }
+}
+
+// Whether a sampled level lies between a dip and each piece that's near it.
+spec fn is_complete(
+  dip: Span,
+  pieces: [Span],
+  levels: [Level],
+  max_gap: F64,
+  max_width: F64,
+) -> Bool {
+  levels.size == floats.rank_count and every piece in pieces {
+    if is_near(dip, piece, max_gap, max_width) {
+      any rank in dip.hottest + 1..piece.coldest { levels[rank] is not :unsampled }
+    }
+  }
+}
+
 pub proof fn record_at(log: CounterLog, curve: Curve, i: Int) {
   require 0 <= i < log.size()
   claim if log.in_range(i) is some(sample) {
@@ -236,11 +258,8 @@ proof fn joining_keeps_all(dips: [Span], pieces: [Span], too_wide: [Span], level
     any dip in dips { is_part_of(piece, dip) }
   }
 
-  require every dip in dips { is_joined(dip, levels) }
   require every dip in dips {
-    every rank in dip.coldest..dip.hottest + 1 {
-      if levels[rank] is not :unsampled { is_covered(pieces, rank) }
-    }
+    is_joined(dip, levels) and adds_no_level(dip, pieces, levels)
   }
 
   claim are_all_found(dips, too_wide, levels)
