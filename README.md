@@ -38,6 +38,7 @@ it kept and threw out, fits the crystal's cubic curve, and flags activity dips.
 |-|-|
 | `-t`, `--threshold PPM` | How far from the curve, on either side, a dip's samples have to be. The default is 1. |
 | `-w`, `--max-width DEGREES` | The widest span of temperature that counts as a dip. The default is 5. |
+| `--join DEGREES` | Reports dips that are at most this far apart as one. |
 | `--range LOW:HIGH` | Uses only the kept samples from LOW to HIGH °C, both included, as in `--range -40:85`. |
 | `--refit` | Fits the curve again, without the samples that are past the threshold from it. |
 | `-s`, `--summary` | Leaves out the line for each record. |
@@ -99,6 +100,28 @@ A refit has limits:
   If noise or hysteresis puts many samples near the threshold, it needs more rounds, and such sweeps
   have taken up to 40 s.
 
+## Joining the pieces of one dip
+A span ends where the residual changes sign, so an S-shaped or ragged dip comes out in pieces:
+
+    2 activity dips (past 1 ppm, at most 5 C wide)
+      dip 1: 49 to 49.5 C, 2 samples, peak 4.0803 ppm at offset 60
+      dip 2: 50.5 to 51 C, 2 samples, peak -5.0785 ppm at offset 72
+
+With `--join 1`, that's:
+
+    1 activity dip (past 1 ppm, at most 5 C wide, joined within 1 C)
+      dip 1: 49 to 51 C, 4 samples, peak -5.0785 ppm at offset 72
+
+From cold to hot, a dip joins the one before it, which may be joined already, if it starts at most
+DEGREES above that one's end and the two together are no wider than the width limit. Their sides of
+the curve don't matter, and a span that's too wide is never joined. A joined dip has one number, in
+its rows too. Its count is the total of its pieces, and its peak is the farthest of theirs from the
+curve, or the colder if they tie. The option works with `--range` and `--refit`.
+
+**A sample that's within the threshold keeps two dips apart,** however near they are, since a dip
+covers only samples that are past it. So an S-shaped dip that was sampled just where it crosses the
+curve is still reported as two.
+
 ## The log
 Numbers are little-endian, and floats are IEEE 754 binary16.
 
@@ -131,16 +154,24 @@ The samples that are used:
   threshold from it. They're the number used, and are at least half. The number left out is the
   number past the threshold.
 
-The spans, which are the dips and those listed as too wide:
+The spans, which are the dips, joined or not, and those listed as too wide:
 - Every sample in range at a temperature inside a span has a residual past the threshold, and a span
   has one at each end. A dip covers no kept sample that isn't past the threshold.
 - A temperature in range whose kept samples are all past the threshold is in a span, and in only one.
 - A span is a dip exactly when it's no wider than the limit.
-- A span stays on one side of the curve, going by the largest residual at each temperature. It never
-  stops short: between two spans on the same side, a sample is within the threshold or on the other
-  side.
+- Without `--join`, a span stays on one side of the curve, going by the largest residual at each
+  temperature. It never stops short: between two spans on the same side, a sample is within the
+  threshold or on the other side.
 - A span's count and its peak are those of its samples, and the count of all the samples in range
   that are past the threshold is right.
+
+Joining, for the same log, curve and limits:
+- Every dip that's found without `--join` is a piece of exactly one that's found with it. The spans
+  that are too wide, and the count of samples past the threshold, stay the same.
+- A joined dip starts and ends with a piece, and each of its pieces is at most DEGREES above the one
+  before.
+- A dip takes in the next piece whenever that's near enough and the two are narrow enough, unless a
+  sample in range lies between them.
 
 The row for a record:
 - It starts with that record's offset, and has the cells for that record's two floats.
@@ -163,7 +194,9 @@ The row for a record:
   That includes crowded temperatures, stray records and soaks of millions of samples.
 - That a refit follows the rounds above, ends, and gives up only when it should, against a model in
   exact fractions. That includes the residuals of samples where the curve is huge.
-- Reading `--range`, and that the summary's `fit from` and `residuals:` go by the used samples.
+- Reading `--range` and `--join`, and that the summary's `fit from` and `residuals:` go by the
+  used samples.
+- That `--join` moves no curve or residual, and changes nothing in a report with no fit.
 - That a sample whose exact residual is just the threshold isn't marked, and one that's past it by a
   part in 10^15 is.
 - Which sample is the peak when several tie, and which side a tie takes, on flat and bent curves.
