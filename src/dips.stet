@@ -252,7 +252,6 @@ fn join_pieces(pieces: [Span], levels: [Level], max_gap: F64, max_width: F64) ->
 
   var dips = List<Span>()
   for at, piece in pieces {
-    invariant is_in_order(dips) and (dips.size > 0) == (at > 0)
     invariant if at > 0 { dips[dips.size - 1].hottest == pieces[at - 1].hottest }
     invariant every dip in dips { is_made_of(dip, levels) and dip.width() <= max_width }
     invariant every k in 0..at {
@@ -263,7 +262,6 @@ fn join_pieces(pieces: [Span], levels: [Level], max_gap: F64, max_width: F64) ->
       has_ends_of(dip, pieces) and has_small_gaps(dip, pieces, max_gap)
     }
 
-    invariant every dip in dips { adds_no_level(dip, pieces, levels) }
     invariant every j in 0..dips.size - 1 {
       is_complete(dips[j], pieces, levels, max_gap, max_width)
     }

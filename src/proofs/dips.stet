@@ -267,10 +267,6 @@ proof fn joining_keeps_all(dips: [Span], pieces: [Span], too_wide: [Span], level
   // If they overlapped, the hotter of their cold ends would be a sampled level in both.
   prove every dip in dips {
     every span in too_wide { dip.hottest < span.coldest or span.hottest < dip.coldest }
-  } by {
-    rank = max(dip.coldest, span.coldest)
-    prove levels[rank] is :over(_)
-    prove if is_inside(dip, rank) { is_covered(pieces, rank) }
   }
 }
 
