@@ -136,8 +136,8 @@ Numbers are little-endian, and floats are IEEE 754 binary16.
 
 ## What's proved
 The log:
-- Every file that has a whole header with `FCL1` is decoded, no other is, and none can make the
-  decoding of records panic. The serial number and the frequency are those in the header.
+- A file is decoded exactly when it has a whole header that starts with `FCL1`, and decoding never
+  crashes. The serial number and the frequency are those in the header.
 - A sample is rejected exactly when either float has an all-ones exponent or is subnormal. The
   classifier that takes four records at a time gives the same answers as the plain loop.
 - Record i is the six bytes at offset 12 + 6i. Any bytes left over are the tail, and are in no record.
@@ -145,25 +145,24 @@ The log:
   order of those numbers.
 
 The samples that are used:
-- A sample is in range exactly when it's kept and its temperature is from LOW to HIGH, or there's no
-  range. The count of those outside is right. Neither option changes which samples are kept, or
-  their values or offsets.
-- The fit is given the count and the total deviation at each temperature of just the samples in
-  range. Solving for the cubic from those is only tested.
-- If a refit gives a curve, it's the fit of exactly those samples in range that aren't past the
-  threshold from it. They're the number used, and are at least half. The number left out is the
-  number past the threshold.
+- The samples in range are exactly the kept ones from LOW to HIGH, or all the kept ones if there's no
+  `--range`. The count of those outside is right.
+- Neither `--range` nor `--refit` changes which samples are kept, or their values or offsets.
+- The plain fit uses every sample in range, and no other.
+- If a refit gives a curve, it uses exactly the samples in range that are within the threshold of
+  that curve, and those are at least half. Its counts of samples used and left out are right.
 
-The spans, which are the dips, joined or not, and those listed as too wide:
-- Every sample in range at a temperature inside a span has a residual past the threshold, and a span
-  has one at each end. A dip covers no kept sample that isn't past the threshold.
-- A temperature in range whose kept samples are all past the threshold is in a span, and in only one.
+Spans, which are the dips, joined or not, and the stretches listed as too wide for a dip:
+- A dip covers only kept samples that are past the threshold. Every span starts and ends at a sample
+  in range, and all such samples inside it are past the threshold.
+- If all the kept samples at a temperature in range are past the threshold, it's in exactly one span.
+  If even one isn't, it's in none, so a dip on only one pass of an up-and-down sweep can be missed.
 - A span is a dip exactly when it's no wider than the limit.
 - Without `--join`, a span stays on one side of the curve, going by the largest residual at each
-  temperature. It never stops short: between two spans on the same side, a sample is within the
+  temperature. Two spans on the same side are separate only if a sample between them is within the
   threshold or on the other side.
-- A span's count and its peak are those of its samples, and the count of all the samples in range
-  that are past the threshold is right.
+- A span's count is the number of its samples, and its peak is one that's farthest from the curve.
+  The total of samples in range that are past the threshold is right.
 
 Joining, for the same log, curve and limits:
 - Every dip that's found without `--join` is a piece of exactly one that's found with it. The spans
@@ -174,19 +173,20 @@ Joining, for the same log, curve and limits:
   sample in range lies between them.
 
 The row for a record:
-- It starts with that record's offset, and has the cells for that record's two floats.
+- It starts with that record's offset, temperature and deviation. Turning each float into text is
+  only tested.
 - It ends with `rejected` exactly when the sample is, and with `kept outside` exactly when it's kept
   and outside the range. Of the rest, `kept dip N` marks just the samples inside the Nth dip, and
   `kept over` the others that are past the threshold.
 
 ## Where the proofs stop
-- Those about spans and rows hold for any curve, and say nothing of whether it's the right one.
-  A residual is the sample's exact deviation less the curve's height at its exact temperature,
-  rounded to a 64-bit float. Working out that height is only tested.
-- They end at the list of spans and at one row. Passing the options, the curve and the spans from
-  one step to the next, printing every row, and writing the summary are only tested.
-- Apart from the decoding, they're about calls that return. Indexes and sums that aren't proved safe
-  are checked at run time.
+- **The curve itself is only tested.** The proofs say which samples it's fitted to, and what follows
+  from their residuals. They don't cover solving for the cubic, or working out its height at a
+  temperature. A residual is the exact deviation less that height, rounded to a 64-bit float.
+- Each step is proved by itself. Reading the options, passing results from one step to the next,
+  printing every row, and writing the summary are only tested.
+- Only decoding is proved never to crash. The other rules hold whenever a step finishes, and nothing
+  is proved about how long that takes.
 
 ## What's only tested
 - That a kept value is printed exactly. This is tested on every finite bit pattern.
