@@ -68,3 +68,47 @@ Each of these follows the rules as they're written, and exits with 0, but could 
    and only the count of records and `fit from` show the cut.
 8. **Noise alone makes dips,** since one sample can be a dip. A sweep of 2,500 records with Gaussian
    noise of 0.35 ppm and no dip got `9 activity dips`.
+
+## 2027-01-07, second review, at 8939ca4
+No new bug was found. The slow refit above is still open: such a sweep took 4 s at 100,000 records,
+and 17 s at a million.
+
+### What was tried
+- 4,000 random logs of up to 1,500 records, each against a changed copy: negated, with every record
+  twice, without `--join`, and cut down by hand in place of `--range`. The half that were sweeps
+  were shuffled too. All agreed as they should.
+- 2,400 refits of sweeps with one known dip, over four ranges and five step sizes. Also
+  rounded dips, glitches, a jump in frequency, dropouts, a warm-up and lost bytes.
+- A log that grows while it's read, or is replaced or emptied during the listing. Named and
+  nonblocking pipes, a limit on the output's size, and signals while reading, refitting and printing.
+- Repeated and bundled options, two logs at once, and the smallest and largest thresholds.
+- Memory on 20 million records, from a file and from a pipe. It's 7 bytes each, as README.md says.
+
+### For the owner to decide
+These follow the rules too, and exit with 0 unless they say otherwise. The curve, the sweep and the
+numbering carry on from the review above.
+
+9. **A dip that stops the counter isn't flagged.** If the crystal stops from 50 to 53 °C and the
+   counter logs NaN there, it says `0 activity dips`. Only `7 rejected` hints at it, and the summary
+   doesn't say that those are together. With NaN all the way from 0 to 60 °C, it still says
+   `fit from -40 to 85 C` and `0 activity dips`.
+10. **A deeper dip can lower the count,** since the width is measured at the threshold. With
+    `--refit`, a dip of `-3 exp(-((T - 50) / 2)^2)` ppm is `1 activity dip`. The same shape at -10 ppm
+    is `0 activity dips`, and is listed as too wide. A screen that goes by the count passes the
+    worse crystal.
+11. **A refit can bend to a dip at the end of a dense sweep too,** if the sweep is short. README.md
+    only names sparse ones. From 0 to 70 °C in steps of 1, with -5 ppm from 65 °C up, it puts the
+    turnover at 76.27 °C for one that's at 55, and gives the dip's peak as -2.03 ppm. From 0 to 50 °C
+    in steps of 0.1, with -5 ppm from 46 °C up, it leaves out 67 good samples, and gives the peak as
+    -1.69 ppm. A model of the rounds in exact fractions uses as many samples in both.
+12. **A warm-up makes a false dip far from it, even with `--refit`.** Put 3,000 readings at 25 °C
+    before a clean sweep, with reading i at `3 exp(-i / 2000)` ppm. It reports a dip from 81.5 to
+    85 °C, and a minimum of -3.93 ppm for -5.4. `--range` can't leave out readings in mid-sweep.
+13. **A good crystal's header can hide a bad crystal's dip.** Put a clean log and then one with -5 ppm
+    from 50 to 52 °C into one file. Only the first serial number is shown, and the real dip is just
+    `5 elsewhere`. The two dips that it flags are the second header's bytes, as in 6.
+14. **Bytes that are lost in mid-log are reported as a truncated tail.** With the byte at offset 900
+    gone, every later record is misread. It exits with 1, but names only offset 1512, so the report
+    looks good up to there. It says `0 activity dips` for a log that has one at 50 °C.
+15. **The whole file is read before its header is checked.** A 4 GiB file that isn't a log took 4 GiB
+    of memory before it was refused, with exit 2.
