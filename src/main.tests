@@ -1386,3 +1386,52 @@ test "dropouts are in the log's order, whatever the range" with scenarios {
     }
   })
 }
+
+// What the counter logs for a deviation. All but the first are rejected.
+type Reading = good | nan | infinite | subnormal
+
+// Few temperatures, so that many logs have no fit.
+type Degrees = Int where -3 <= it <= 3
+
+// The lines that a log's dropouts should get, by the owner's words. None is a lost temperature.
+fn dropout_lines(rows: [(Degrees?, Reading)]) -> List<Text> {
+  var lines = List<Text>(), first = 0
+  for run in rows.chunks_by(((t, reading)) => t is not none and reading == :good) {
+    end = first + run.size
+    if run.size >= 2 and (run[0].0 is none or run[0].1 != :good) {
+      var line = "dropout: {run.size} rejected records from offset {12 + 6 * first}"
+      if rows.get(first - 1) is some((some(t), _)) { line.add(", after {t} C") }
+      if rows.get(end) is some((some(t), _)) { line.add(", before {t} C") }
+      lines.push(line)
+    }
+
+    first = end
+  }
+
+  lines
+}
+
+const option_sets = ["", "-s", "--refit -t 0.01", "--range 0:1", "--join 1 -w 0"]
+type OptionSet = Int where 0 <= it < option_sets.size
+
+test "each whole run of rejected records gets one line, whatever the options" (
+  rows: List<(Degrees?, Reading)>,
+  options: OptionSet,
+) with scenarios {
+  bytes = sample_logs.of_numbers(rows.map(((t, reading)) => {
+    degrees = t.map(it => F64(it)) else F64.nan()
+    match reading {
+      :good => (degrees, 1.5)
+      :nan => (degrees, F64.nan())
+      :infinite => (degrees, -F64.infinity())
+      :subnormal => (degrees, 1e-6)
+    }
+  }))
+
+  with_log(bytes, () => {
+    report = run_command("log {option_sets[options]}").stdout
+    expected = dropout_lines(rows)
+    expect report.lines()[2..].first_items(expected.size).map(line => "{line}") == expected
+    expect report.count("dropout") == expected.size
+  })
+}
