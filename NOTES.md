@@ -28,6 +28,8 @@
 11. Joining moves no curve or residual.
 12. Every sample that's in a dip without `--join` is in exactly one with it.
 13. No dip is wider than the width limit, joined or not.
+14. Every rejected record that's next to another is in exactly one dropout, and no other record is in
+    any.
 
 ## Other rules that a user would notice
 - The header has no record count. So a log that's cut between two records looks whole, and if two
@@ -44,11 +46,12 @@
 - A span's width runs from its coldest sample to its hottest, however far apart the samples are.
 - Residuals and the threshold are compared as 64-bit floats, so two that agree to about 16 digits
   count as equal.
-- Both zeros are kept, and are one temperature.
+- Both zeros are kept, and are one temperature. A row or a dropout's line shows the sign that was
+  logged.
 - Every turnover of the curve is reported, however shallow it is or far from the sweep. One that's at
   the coldest or the hottest sample is inside the sweep.
-- The range's line comes after the count of records and any truncated tail, even if no sample is
-  outside or there's no fit. A sample outside is `kept outside` even with no fit.
+- The range's line comes after the count of records, any dropouts and any truncated tail, even if no
+  sample is outside or there's no fit. A sample outside is `kept outside` even with no fit.
 - LOW and HIGH are read as 64-bit floats, and compared with a sample's exact temperature. So
   `--range 0.1:5` leaves out a reading of 0.0999755859375, the counter's nearest to 0.1.
 - A refit judges each sample by itself, even if others share its temperature.

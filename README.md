@@ -55,6 +55,15 @@ and 3 if output was lost. A closed pipe, as after `| head`, ends it quietly with
 The log is held in memory, at about 7 bytes a record. On one core, a summary takes about 15 ns a
 record, and the full listing about 75 ns. The fit adds about 3 µs for each different temperature.
 
+## Signs of a bad log
+These lines follow the count of records. They don't depend on any option, and appear even with no fit.
+
+    dropout: 7 rejected records from offset 1092, after 49.5 C, before 53.5 C
+
+A dropout is a whole run of two or more rejected records, as when a crystal stops. Each gets a line,
+in the log's order, with the temperatures of the records just before and after it, where there are
+any. **A dropout isn't a dip, and changes no exit code,** so a screen has to look for its line.
+
 ## Fitting the crystal's own curve
 By default the curve goes through every kept sample, so dips and stray readings pull it. These two
 options leave them out, alone or together. Neither changes which samples are kept or rejected.
@@ -143,6 +152,8 @@ The log:
 - Record i is the six bytes at offset 12 + 6i. Any bytes left over are the tail, and are in no record.
 - A kept sample's value is exactly the number that its bits name, and temperatures are put in the
   order of those numbers.
+- Every rejected record that's next to another is in exactly one dropout, and no other record is in
+  any. A dropout is a whole run. Printing a line for each is only tested.
 
 The samples that are used:
 - The samples in range are exactly the kept ones from LOW to HIGH, or all the kept ones if there's no

@@ -45,7 +45,7 @@ fn analyze(log: CounterLog, limits: Limits, refits: Bool) -> Outcome {
 
 fn print_report(log: CounterLog, outcome: Outcome, lists_records: Bool) {
   io.with_stdout(add => {
-    add(report.summary(log, outcome))
+    report.write_summary(log, outcome, add)
     if not lists_records { return }
 
     add("\n{listing.heading}")

@@ -26,6 +26,7 @@ test "each record is listed with its offset, and the tail isn't" with scenarios 
     expect result.stdout == """
       crystal 1042, nominal 10000000 Hz
       4 records: 2 kept, 2 rejected
+      dropout: 2 rejected records from offset 18, after -40 C, before -0 C
       truncated tail: 5 bytes at offset 36, not decoded
       no fit: a cubic needs kept samples at four or more temperatures
 
@@ -1384,6 +1385,14 @@ test "dropouts are in the log's order, whatever the range" with scenarios {
 
         """,
     }
+  })
+}
+
+test "a long dropout has its count in groups, and every digit of its temperatures" with scenarios {
+  rows = [(0.1, 1.0)] + List.filled(1000, (20.0, F64.nan())) + [(-33.3, 1.0)]
+  with_log(crystal_7(rows), () => {
+    expect run_command("log -s").stdout.lines()[2]
+      == "dropout: 1,000 rejected records from offset 18, after 0.0999755859375 C, before -33.3125 C"
   })
 }
 

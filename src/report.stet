@@ -3,6 +3,7 @@ import half { F16 }
 import printf
 import ./columns
 import ./dips { Findings, Limits, Span }
+import ./dropouts { Dropout }
 import ./floats
 import ./fitting { Fit }
 import ./logs { CounterLog }
@@ -16,11 +17,18 @@ pub data Analysis { fit: Fit, limits: Limits, findings: Findings }
 // A log has an analysis, or else one of two reasons that it has no fit.
 pub type Outcome = fitted(Analysis) | too_few_temperatures | too_scattered
 
-pub fn summary(log: CounterLog, outcome: Outcome) -> Text {
+// The summary goes out in pieces, since its dropouts' lines could take more memory than the log.
+pub fn write_summary<E>(log: CounterLog, outcome: Outcome, write: fn([u8]) fails E) {
   rejected = log.rejected.count(is_rejected => is_rejected)
   var out = "crystal {log.serial}, nominal {log.nominal_hz} Hz\n"
   out.add("{log.size().with_noun("record", "records")}: ")
   out.add("{(log.size() - rejected).with_commas()} kept, {rejected.with_commas()} rejected\n")
+  write(out)
+  for index in 0..log.size() {
+    if dropouts.starting_at(log, index) is some(dropout) { write(dropout_line(log, dropout)) }
+  }
+
+  out.clear()
   if log.tail() is some(tail) {
     out.add("truncated tail: {tail.size.with_noun("byte", "bytes")} ")
     out.add("at offset {tail.offset}, not decoded\n")
@@ -42,7 +50,21 @@ pub fn summary(log: CounterLog, outcome: Outcome) -> Text {
     :too_scattered => out.add("no fit: too few samples lie near one curve\n")
   }
 
-  out
+  write(out)
+}
+
+fn dropout_line(log: CounterLog, dropout: Dropout) -> Text {
+  var out = "dropout: {(dropout.end - dropout.first).with_commas()} rejected records "
+  out.add("from offset {log.offset(dropout.first)}")
+  if dropout.first > 0 {
+    out.add(", after {exact(log.record(dropout.first - 1).temperature)} C")
+  }
+
+  if dropout.end < log.size() {
+    out.add(", before {exact(log.record(dropout.end).temperature)} C")
+  }
+
+  out + "\n"
 }
 
 fn add_fit(edit out: Text, fit: Fit) {
