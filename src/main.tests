@@ -342,10 +342,12 @@ test "the sample in README.md" with scenarios {
   })
 }
 
-// A log with the header that the owner's cases have: crystal 7, of 4,194,304 Hz.
-fn crystal_7(rows: [(F64, F64)]) -> List<u8> {
-  concat(["FCL1", u32(7).le_bytes(), u32(4_194_304).le_bytes(), sample_logs.of_numbers(rows)[12..]])
+// A log of a crystal of 4,194,304 Hz, as the owner's cases have.
+fn crystal(serial: u32, rows: [(F64, F64)]) -> List<u8> {
+  concat(["FCL1", serial.le_bytes(), u32(4_194_304).le_bytes(), sample_logs.of_numbers(rows)[12..]])
 }
+
+fn crystal_7(rows: [(F64, F64)]) -> List<u8> { crystal(7, rows) }
 
 test "a stray temperature outside the range is kept, and isn't fitted" with scenarios {
   rows = [
@@ -1442,5 +1444,162 @@ test "each whole run of rejected records gets one line, whatever the options" (
     expected = dropout_lines(rows)
     expect report.lines()[2..].first_items(expected.size).map(line => "{line}") == expected
     expect report.count("dropout") == expected.size
+  })
+}
+
+const mixes_logs = "fclog: the log has a second header, so the report mixes logs\n"
+
+test "one crystal's clean log doesn't hide another's" with scenarios {
+  dipped = half_degree_sweep(t => if 50.0 <= t <= 52.0 { -5.0 } else { 0.0 })
+  with_log(crystal_7(half_degree_sweep(_ => 0.0)) + crystal(8, dipped), () => {
+    result = run_command("log -s")
+    expect result.exit_code == 1 and result.stderr == mixes_logs
+    expect result.stdout.lines()[2]
+      == "second header: crystal 8 at offset 1518, so this report mixes logs"
+  })
+}
+
+test "a second header is still decoded as records" with scenarios {
+  clean = [
+    (0.0, 7.3984375),
+    (4.0, 8.65625),
+    (8.0, 10.0),
+    (12.0, 10.1640625),
+    (16.0, 10.5),
+    (20.0, 10.6015625),
+    (24.0, 10.5078125),
+    (28.0, 10.265625),
+    (32.0, 10.0),
+    (40.0, 8.9921875),
+    (48.0, 8.09375),
+    (49.0, 8.0),
+    (50.0, 8.0),
+    (51.0, 8.0),
+    (56.0, 7.48828125),
+    (64.0, 7.49609375),
+    (68.0, 8.0),
+    (80.0, 10.6015625),
+    (84.0, 12.2421875),
+  ]
+
+  dipped = clean.map(((t, ppm)) => (t, if 49.0 <= t <= 50.0 { 3.0 } else { ppm }))
+
+  with_log(crystal_7(clean) + crystal(8, dipped), () => {
+    expect run_command("log -s") == CommandResult {
+      exit_code: 1,
+      stdout: """
+        crystal 7, nominal 4194304 Hz
+        40 records: 40 kept, 0 rejected
+        second header: crystal 8 at offset 126, so this report mixes logs
+
+        fit from 0 to 84 C: ppm = a0 + a1 x + a2 x^2 + a3 x^3, with x = T - 25
+          a0 =  1.064756903e+01
+          a1 = -5.107210428e-02
+          a2 = -6.773273791e-03
+          a3 =  1.399994582e-04
+        turnover at 21.59 C: maximum of 10.7374 ppm
+        turnover at 60.66 C: minimum of 6.5617 ppm
+        residuals: rms 1.5272 ppm, largest -5.5036 ppm at offset 132
+
+        2 activity dips (past 1 ppm, at most 5 C wide)
+          dip 1: 0 to 0.16552734375 C, 4 samples, peak -5.5036 ppm at offset 132
+          dip 2: 4 to 8 C, 4 samples, peak 1.2197 ppm at offset 18
+        samples past the threshold: 8 in dips, 2 elsewhere
+
+        """,
+      stderr: mixes_logs,
+    }
+  })
+}
+
+test "only the first second header is named, between the dropouts and the tail" with scenarios {
+  clean = [
+    (0.0, 7.3984375),
+    (8.0, 10.0),
+    (16.0, 10.5),
+    (24.0, 10.5078125),
+    (32.0, 10.0),
+    (48.0, 8.09375),
+    (64.0, 7.49609375),
+    (80.0, 10.6015625),
+  ]
+
+  stopped = clean.map(((t, ppm)) => (t, if 24.0 <= t <= 32.0 { F64.nan() } else { ppm }))
+
+  with_log(crystal_7(clean) + crystal(9, stopped) + crystal(11, []) + [0], () => {
+    expect run_command("log -s --range 4:84") == CommandResult {
+      exit_code: 1,
+      stdout: """
+        crystal 7, nominal 4194304 Hz
+        20 records: 18 kept, 2 rejected
+        dropout: 2 rejected records from offset 90, after 16 C, before 48 C
+        second header: crystal 9 at offset 60, so this report mixes logs
+        truncated tail: 1 byte at offset 132, not decoded
+        range 4 to 84 C: 6 kept samples outside
+
+        fit from 8 to 80 C: ppm = a0 + a1 x + a2 x^2 + a3 x^3, with x = T - 25
+          a0 =  1.045110606e+01
+          a1 = -6.266482293e-02
+          a2 = -3.910851963e-03
+          a3 =  9.260953453e-05
+        turnover at 18.49 C: maximum of 10.6678 ppm
+        turnover at 59.66 C: minimum of 7.4370 ppm
+        residuals: rms 0.0784 ppm, largest 0.1474 ppm at offset 36
+
+        0 activity dips (past 1 ppm, at most 5 C wide)
+        samples past the threshold: 0 in dips, 0 elsewhere
+
+        """,
+      stderr: mixes_logs + "fclog: the log has a truncated tail\n",
+    }
+  })
+}
+
+test "a record that only spells FCL1 is no header" with scenarios {
+  // The first of these is the one.
+  rows = [
+    (0.16552734375, 3.63671875),
+    (4.0, 8.65625),
+    (8.0, 10.0),
+    (12.0, 10.1640625),
+    (16.0, 10.5),
+    (20.0, 10.6015625),
+    (24.0, 10.5078125),
+    (28.0, 10.265625),
+    (32.0, 10.0),
+    (40.0, 8.9921875),
+    (48.0, 8.09375),
+    (49.0, 8.0),
+    (50.0, 8.0),
+    (51.0, 8.0),
+    (56.0, 7.48828125),
+    (64.0, 7.49609375),
+    (68.0, 8.0),
+    (80.0, 10.6015625),
+    (84.0, 12.2421875),
+  ]
+
+  with_log(crystal_7(rows), () => {
+    expect run_command("log -s --refit") == CommandResult {
+      stdout: """
+        crystal 7, nominal 4194304 Hz
+        19 records: 19 kept, 0 rejected
+
+        fit from 4 to 84 C: ppm = a0 + a1 x + a2 x^2 + a3 x^3, with x = T - 25
+          a0 =  1.048284725e+01
+          a1 = -5.418243197e-02
+          a2 = -4.308574438e-03
+          a3 =  9.711634032e-05
+        turnover at 19.67 C: maximum of 10.6345 ppm
+        turnover at 59.90 C: minimum of 7.4723 ppm
+        residuals: rms 0.1029 ppm, largest 0.3184 ppm at offset 24
+        refit: 18 samples used, 1 left out
+
+        1 activity dip (past 1 ppm, at most 5 C wide)
+          dip 1: 0.16552734375 to 0.16552734375 C, 1 sample, peak -4.0469 ppm at offset 12
+        samples past the threshold: 1 in dips, 0 elsewhere
+
+        """,
+    }
   })
 }
