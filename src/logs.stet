@@ -55,6 +55,14 @@ pub fn decode(bytes: [u8], range: Range? = none) -> CounterLog {
   }
 }
 
+// Whether records i and i + 1 are whole, start with FCL1, and end with the log's nominal frequency.
+pub spec fn is_header_at(bytes: [u8], i: Int) -> Bool {
+  at = 12 + 6 * i
+  12 <= at <= bytes.size - 12
+    and bytes[at..at + 4] == "FCL1".bytes
+    and bytes.load_le32(at + 8) == bytes.load_le32(8)
+}
+
 // The number of whole records.
 pub fn CounterLog.size(self) -> Size { @rejected.size }
 

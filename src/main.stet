@@ -62,6 +62,13 @@ fn print_report(log: CounterLog, outcome: Outcome, lists_records: Bool) {
 }
 
 fn main() -> u8 {
+  // A log with a second header never exits with 0.
+  claim every io.Reader.read_all(_, _) returned bytes {
+    every i in 0..bytes.size {
+      if logs.is_header_at(bytes, i) { result != 0 }
+    }
+  }
+
   options = cli.read<Options>("fclog") catch e { return cli.report(e) }
   bytes = io.reader_or_stdin(options.log.path()).read_all() catch e {
     return io.report(2, "fclog: {e}")

@@ -1603,3 +1603,44 @@ test "a record that only spells FCL1 is no header" with scenarios {
     }
   })
 }
+
+// What a file can hold after its header. A stray byte puts all that follows out of step.
+type Piece = sample(Degrees) | lost | header(u32) | foreign_header | half_header | stray_byte
+
+fn Piece.bytes(self) -> List<u8> {
+  match self {
+    :sample(t) => crystal_7([(F64(t), 1.5)]).split_off(12)
+    :lost => crystal_7([(0.0, F64.nan())]).split_off(12)
+    :header(serial) => crystal(serial, [])
+    :foreign_header => sample_logs.header()
+    :half_header => copy crystal_7([])[..6]
+    :stray_byte => [0]
+  }
+}
+
+test "a file with a second header anywhere says so, and never exits with 0" (
+  pieces: List<Piece>,
+  has_fit: Bool,
+  options: OptionSet,
+) with scenarios {
+  sweep = List.filled_by(if has_fit { 9 } else { 0 }, t => (F64(t) / 8.0, 1.5))
+  bytes = crystal_7(sweep) + pieces.flat_map(piece => piece.bytes())
+  var expected = List<Text>()
+  for at in 12..bytes.size - 11 by 6 {
+    both = bytes[at..at + 12]
+    if both.starts_with("FCL1") and both.ends_with(bytes[8..12]) {
+      serial = both.load_le32(4)
+      expected.push("second header: crystal {serial} at offset {at}, so this report mixes logs")
+    }
+  }
+
+  with_log(bytes, () => {
+    result = run_command("log {option_sets[options]}")
+    lines = result.stdout.lines().map(line => "{line}")
+    expect lines.filter(line => line.contains("header")) == expected.first_items(1)
+    expect result.stderr.starts_with(mixes_logs) == (expected.size > 0)
+    if expected.size > 0 {
+      expect result.exit_code == 1 and lines[2 + result.stdout.count("dropout")] == expected[0]
+    }
+  })
+}
