@@ -30,10 +30,14 @@
 13. No dip is wider than the width limit, joined or not.
 14. Every rejected record that's next to another is in exactly one dropout, and no other record is in
     any.
+15. A log with a second header never exits with 0.
 
 ## Other rules that a user would notice
-- The header has no record count. So a log that's cut between two records looks whole, and if two
-  logs are joined, the second header is read as two records.
+- The header has no record count. So a log that's cut between two records looks whole.
+- The lines after the count of records are the dropouts', the second header's, the tail's and the
+  range's, in that order.
+- A second header's reason on standard error comes before that of a tail or a missing fit, and
+  doesn't replace it.
 - A rejected sample doesn't split a dip, and isn't counted in it.
 - One sample within the threshold keeps its temperature out of every span, wherever it is in the
   log. The others there are still marked and counted. So a dip on only one pass of a sweep that goes
@@ -50,8 +54,8 @@
   logged.
 - Every turnover of the curve is reported, however shallow it is or far from the sweep. One that's at
   the coldest or the hottest sample is inside the sweep.
-- The range's line comes after the count of records, any dropouts and any truncated tail, even if no
-  sample is outside or there's no fit. A sample outside is `kept outside` even with no fit.
+- The range's line appears even if no sample is outside or there's no fit. A sample outside is
+  `kept outside` even with no fit.
 - LOW and HIGH are read as 64-bit floats, and compared with a sample's exact temperature. So
   `--range 0.1:5` leaves out a reading of 0.0999755859375, the counter's nearest to 0.1.
 - A refit judges each sample by itself, even if others share its temperature.

@@ -49,8 +49,8 @@ that's past the threshold but in no dip. The fit is worked out exactly, and only
 results are rounded, to 64-bit floats.
 
 The exit code is 0 for a whole report, with or without dips. It's 1 if the report was printed but the
-log has a truncated tail or no fit, 2 for a wrong option or a file that can't be read as a log,
-and 3 if output was lost. A closed pipe, as after `| head`, ends it quietly with 141.
+log has a second header, a truncated tail or no fit, 2 for a wrong option or a file that can't be
+read as a log, and 3 if output was lost. A closed pipe, as after `| head`, ends it quietly with 141.
 
 The log is held in memory, at about 7 bytes a record. On one core, a summary takes about 15 ns a
 record, and the full listing about 75 ns. The fit adds about 3 µs for each different temperature.
@@ -59,10 +59,16 @@ record, and the full listing about 75 ns. The fit adds about 3 µs for each diff
 These lines follow the count of records. They don't depend on any option, and appear even with no fit.
 
     dropout: 7 rejected records from offset 1092, after 49.5 C, before 53.5 C
+    second header: crystal 8 at offset 1518, so this report mixes logs
 
 A dropout is a whole run of two or more rejected records, as when a crystal stops. Each gets a line,
 in the log's order, with the temperatures of the records just before and after it, where there are
 any. **A dropout isn't a dip, and changes no exit code,** so a screen has to look for its line.
+
+A second header is any two whole records in a row that start with `FCL1` and end with the log's own
+nominal frequency. Only the first is named, and the exit code is 1. Its bytes are still decoded as
+records, so the curve and the dips can't be trusted. **A log of another frequency isn't noticed, and
+nor is one that starts in mid-record,** as it does after a log with a truncated tail.
 
 ## Fitting the crystal's own curve
 By default the curve goes through every kept sample, so dips and stray readings pull it. These two
@@ -154,6 +160,8 @@ The log:
   order of those numbers.
 - Every rejected record that's next to another is in exactly one dropout, and no other record is in
   any. A dropout is a whole run. Printing a line for each is only tested.
+- A second header is found exactly when there is one. It's the first, with its own offset and serial
+  number, and the program then never exits with 0.
 
 The samples that are used:
 - The samples in range are exactly the kept ones from LOW to HIGH, or all the kept ones if there's no

@@ -25,12 +25,16 @@ NotALog is Shown {
 // The bytes after the last whole record.
 pub data Tail { offset: Size, size: Size }
 
+// Another log's header, among this one's records.
+pub data SecondHeader { offset: Size, serial: u32 }
+
 pub type CounterLog {
   pub readonly serial: u32,
   pub readonly nominal_hz: u32,
   pub readonly bytes: [u8],
   pub readonly rejected: List<Bool>,  // One for each whole record.
   pub readonly range: Range?,         // If it's none, every kept sample is in range.
+  pub readonly second_header: SecondHeader?,
 }
   claim @bytes.size >= 12 and @rejected.size == (@bytes.size - 12) / 6
   claim every i in 0..@rejected.size { @rejected[i] == records.must_reject(@bytes, 12 + 6 * i) }
@@ -43,6 +47,8 @@ pub fn decode(bytes: [u8], range: Range? = none) -> CounterLog {
     result.serial == bytes.load_le32(4) and result.nominal_hz == bytes.load_le32(8)
   }
 
+  claim if succeeds { is_first_header(result.second_header, bytes) }
+
   if not magic.bytes.starts_with(bytes.first_items(magic.size)) { fail NotALog.wrong_magic }
   if bytes.size < header_size { fail NotALog.short_header }
 
@@ -52,7 +58,33 @@ pub fn decode(bytes: [u8], range: Range? = none) -> CounterLog {
     bytes,
     rejected: records.classify(bytes[header_size..]),
     range,
+    second_header: find_second_header(bytes),
   }
+}
+
+fn find_second_header(bytes: [u8]) -> SecondHeader? {
+  require bytes.size >= header_size
+  claim is_first_header(result, bytes)
+
+  for index in 0..(bytes.size - header_size) / record_size - 1 {
+    offset = header_size + record_size * index
+    header = bytes[offset..offset + header_size]
+    if header.starts_with(magic) and header.load_le32(8) == bytes.load_le32(8) {
+      return SecondHeader { offset, serial: header.load_le32(4) }
+    }
+  }
+
+  none
+}
+
+// Whether what's found is the first header among the records, or is none because there's none.
+spec fn is_first_header(found: SecondHeader?, bytes: [u8]) -> Bool {
+  header = found else return every i in 0..bytes.size { not is_header_at(bytes, i) }
+  index = (header.offset - 12) / 6
+  header.offset == 12 + 6 * index
+    and is_header_at(bytes, index)
+    and header.serial == bytes.load_le32(header.offset + 4)
+    and every i in 0..index { not is_header_at(bytes, i) }
 }
 
 // Whether records i and i + 1 are whole, start with FCL1, and end with the log's nominal frequency.

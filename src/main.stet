@@ -86,9 +86,14 @@ fn main() -> u8 {
     return io.report(3, "fclog: the report is incomplete: {e}")
   }
 
+  var code: u8 = 0
+  if log.second_header is not none {
+    code = io.report(1, "fclog: the log has a second header, so the report mixes logs")
+  }
+
   if log.tail() is not none { return io.report(1, "fclog: the log has a truncated tail") }
   match outcome {
-    :fitted(_) => 0
+    :fitted(_) => code
     :too_few_temperatures => io.report(1, "fclog: there are too few kept samples to fit a curve")
     :too_scattered => io.report(1, "fclog: too few samples lie near one curve")
   }

@@ -29,6 +29,11 @@ pub fn write_summary<E>(log: CounterLog, outcome: Outcome, write: fn([u8]) fails
   }
 
   out.clear()
+  if log.second_header is some(header) {
+    out.add("second header: crystal {header.serial} at offset {header.offset}, ")
+    out.add("so this report mixes logs\n")
+  }
+
   if log.tail() is some(tail) {
     out.add("truncated tail: {tail.size.with_noun("byte", "bytes")} ")
     out.add("at offset {tail.offset}, not decoded\n")
