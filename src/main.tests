@@ -309,6 +309,24 @@ test "what can't be read as a log is refused with 2" with scenarios {
   })
 }
 
+const not_a_log = "fclog: not a counter log: it doesn't start with FCL1\n"
+
+test "a stream of zero bytes is refused before it ends" with scenarios {
+  with_log([], () => {
+    process = start_command("-")
+    process.type_bytes(List.filled(100_000, u8(0)))
+    expect process.wait_for_exit(1m) == 2
+    expect process.stdout() == "" and process.stderr() == not_a_log
+  })
+}
+
+test "a table of numbers is refused" with scenarios {
+  with_log([], () => {
+    expect run_command("-", input: "temperature,ppm\n-40,-10.9\n")
+      == CommandResult { exit_code: 2, stderr: not_a_log }
+  })
+}
+
 test "a reader that goes away ends the tool with 141" with scenarios {
   with_log(sample_logs.header(), () => {
     process = start_command("log")
