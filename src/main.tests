@@ -320,6 +320,31 @@ test "a stream of zero bytes is refused before it ends" with scenarios {
   })
 }
 
+type MagicBytes = Int where 0 <= it <= 4
+
+test "a stream is refused at its first wrong byte, and otherwise read to its end" (
+  right: MagicBytes,
+  rest: List<u8>,
+) with scenarios {
+  bytes = concat(["FCL1"[..right], rest.first_items(20)])
+  with_log(bytes, () => {
+    process = start_command("-")
+    for at, byte in bytes {
+      expect process.wait_for_exit(1s) is none
+      process.type_bytes([byte])
+      if at < 4 and byte != "FCL1"[at] {
+        expect process.wait_for_exit(1s) == 2 and process.stderr() == not_a_log
+        return
+      }
+    }
+
+    process.close_input()
+    whole = run_command("log")
+    expect process.wait_for_exit(1m) == whole.exit_code
+    expect process.stdout() == whole.stdout and process.stderr() == whole.stderr
+  })
+}
+
 test "a table of numbers is refused" with scenarios {
   with_log([], () => {
     expect run_command("-", input: "temperature,ppm\n-40,-10.9\n")
