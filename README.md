@@ -52,8 +52,9 @@ The exit code is 0 for a whole report, with or without dips. It's 1 if the repor
 log has a second header, a truncated tail or no fit, 2 for a wrong option or a file that can't be
 read as a log, and 3 if output was lost. A closed pipe, as after `| head`, ends it quietly with 141.
 
-The log is held in memory, at about 7 bytes a record. On one core, a summary takes about 15 ns a
-record, and the full listing about 75 ns. The fit adds about 3 µs for each different temperature.
+Whatever doesn't start with `FCL1` is refused without reading the rest. A log is held in memory, at
+about 7 bytes a record. On one core, a summary takes about 15 ns a record, and the full listing about
+75 ns. The fit adds about 3 µs for each different temperature.
 
 ## Signs of a bad log
 These lines follow the count of records. They don't depend on any option, and appear even with no fit.

@@ -8,7 +8,7 @@ import ./floats
 import ./ranges { Range }
 import ./records { Record, record_size }
 
-const magic = "FCL1"
+pub const magic = "FCL1"
 const header_size = 12
 
 pub type NotALog = wrong_magic | short_header
@@ -39,6 +39,11 @@ pub type CounterLog {
   claim @bytes.size >= 12 and @rejected.size == (@bytes.size - 12) / 6
   claim every i in 0..@rejected.size { @rejected[i] == records.must_reject(@bytes, 12 + 6 * i) }
 
+// Fails if no log starts with these bytes, which may be only a file's first few.
+pub fn check_start(bytes: [u8]) {
+  if not magic.bytes.starts_with(bytes.first_items(magic.size)) { fail NotALog.wrong_magic }
+}
+
 pub fn decode(bytes: [u8], range: Range? = none) -> CounterLog {
   claim never panics
   claim succeeds == (bytes.size >= 12 and bytes[..4] == "FCL1".bytes)
@@ -49,7 +54,7 @@ pub fn decode(bytes: [u8], range: Range? = none) -> CounterLog {
 
   claim if succeeds { is_first_header(result.second_header, bytes) }
 
-  if not magic.bytes.starts_with(bytes.first_items(magic.size)) { fail NotALog.wrong_magic }
+  check_start(bytes)
   if bytes.size < header_size { fail NotALog.short_header }
 
   CounterLog {

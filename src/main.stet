@@ -34,6 +34,17 @@ Options is cli.Cli {
   summary as "-s --summary"
 }
 
+// The wrong file may be huge, endless or stalled, so it's refused at its first wrong byte.
+fn read_log(path: Path?) -> List<u8> {
+  var input = io.reader_or_stdin(path)
+  for size in 1..=logs.magic.size {
+    _ = input.fill(size)
+    logs.check_start(input.buffered())
+  }
+
+  input.read_all()
+}
+
 fn analyze(log: CounterLog, limits: Limits, refits: Bool) -> Outcome {
   var fit = fitting.fit(log) else return :too_few_temperatures
   if refits {
@@ -70,10 +81,7 @@ fn main() -> u8 {
   }
 
   options = cli.read<Options>("fclog") catch e { return cli.report(e) }
-  bytes = io.reader_or_stdin(options.log.path()).read_all() catch e {
-    return io.report(2, "fclog: {e}")
-  }
-
+  bytes = read_log(options.log.path()) catch e { return io.report(2, "fclog: {e}") }
   log = logs.decode(bytes, options.range) catch e { return io.report(2, "fclog: {e}") }
   limits = Limits {
     threshold: options.threshold,
