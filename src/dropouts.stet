@@ -6,7 +6,7 @@ pub data Dropout { first: Size, end: Size }
 
 // Returns the dropout whose first record is this one. A log can have one for every three records,
 // so they aren't gathered in a list.
-pub fn starting_at(log: CounterLog, first: Size) -> Dropout? {
+pub inline fn starting_at(log: CounterLog, first: Size) -> Dropout? {
   require first < log.size()
   claim never panics
   claim terminates
@@ -19,7 +19,7 @@ pub fn starting_at(log: CounterLog, first: Size) -> Dropout? {
       and not is_rejected(log, dropout.end)
   }
 
-  if first > 0 and log.rejected[first - 1] { return none }
+  if not log.rejected[first] or (first > 0 and log.rejected[first - 1]) { return none }
 
   var end = first
   while end < log.size() and log.rejected[end] { end += 1 }

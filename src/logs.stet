@@ -9,6 +9,7 @@ import ./ranges { Range }
 import ./records { Record, record_size }
 
 pub const magic = "FCL1"
+const magic_word = magic.bytes.load_le32(0)
 const header_size = 12
 
 pub type NotALog = wrong_magic | short_header
@@ -73,9 +74,8 @@ fn find_second_header(bytes: [u8]) -> SecondHeader? {
 
   for index in 0..(bytes.size - header_size) / record_size - 1 {
     offset = header_size + record_size * index
-    header = bytes[offset..offset + header_size]
-    if header.starts_with(magic) and header.load_le32(8) == bytes.load_le32(8) {
-      return SecondHeader { offset, serial: header.load_le32(4) }
+    if bytes.load_le32(offset) == magic_word and bytes.load_le32(offset + 8) == bytes.load_le32(8) {
+      return SecondHeader { offset, serial: bytes.load_le32(offset + 4) }
     }
   }
 
