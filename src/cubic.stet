@@ -13,6 +13,10 @@ const root_bits = 128
 // A float holds this many bits of a whole number exactly, even after a deviation is subtracted.
 const whole_bits = 52
 
+// In steps, a float is a significand of this many bits, shifted left by less than `shift_count`.
+const significand_bits = 11
+const shift_count = 31
+
 // All the samples at one temperature. The total is that of their deviations, in steps.
 pub data Point { temperature: F16, count: Size, total: i128 }
 
@@ -27,12 +31,8 @@ pub fn fit(points: [Point]) -> Cubic? {
 
   if points.size < 4 { return none }
 
-  var moments = List.filled(7, Integer.from_int(0)), right = List.filled(4, Integer.from_int(0))
-  for point in points {
-    temperature = floats.steps(point.temperature)
-    add_powers(edit moments, Integer.from_int(point.count), temperature)
-    add_powers(edit right, Integer.from_i128(point.total), temperature)
-  }
+  moments = power_sums(points, 7, point => point.count)
+  right = power_sums(points, 4, point => point.total)
 
   // Cramer's rule. The matrix is positive definite, so its determinant is above 0.
   columns = List.filled_by(4, k => copy moments[k..k + 4])
@@ -45,13 +45,30 @@ pub fn fit(points: [Point]) -> Cubic? {
   Cubic { numerators, denominator: determinant(columns) }
 }
 
-// Adds weight * x^k to the kth sum.
-fn add_powers(edit sums: [Integer], take weight: Integer, x: Int) {
-  var term = weight
-  for edit sum in sums {
-    sum = sum.add(term)
-    term = term.mul_int(x)
+// The kth sum is that of weight * temperature^k. The temperatures that share a shift are added up
+// without it, which is exact in 128 bits for any log that fits in memory, and far quicker.
+fn power_sums(points: [Point], count: Size, weight: fn(Point) -> i128) -> List<Integer> {
+  var by_shift = List.filled(shift_count, List.filled(count, i128(0)))
+  for point in points {
+    (significand, shift) = split(floats.steps(point.temperature))
+    var term = weight(point)
+    for k, edit sum in by_shift[shift] {
+      if k > 0 { term *= significand }
+      sum += term
+    }
   }
+
+  List.filled_by(count, k => {
+    var total = Integer.from_int(0)
+    for shift, sums in by_shift { total = total.add(Integer.from_i128(sums[k]).shl(k * shift)) }
+    total
+  })
+}
+
+// Returns a float's significand and its shift.
+fn split(steps: Int) -> (Int, Size) {
+  shift = max(steps.abs().bit_width() - significand_bits, 0)
+  (steps >> shift, shift)
 }
 
 // Expands a square matrix along its first row.

@@ -44,6 +44,17 @@ test "four points are met, however far apart they are" {
   }
 }
 
+test "the sums hold the hottest readings of a log that's larger than any memory" {
+  largest = floats.steps(F16.from_f64(65_504.0))
+  points = List.filled_by(4, i => Point {
+    temperature: F16.from_bits(u16(0x7bff - i)),
+    count: 1 << 46,
+    total: i128(largest) * (1 << 46),
+  })
+
+  expect (try fit(points)).around(25) == [65_504.0, 0.0, 0.0, 0.0]
+}
+
 // That's what makes a fit the least-squares one: no change of a coefficient would improve it.
 test "the residuals have no part of any cubic left in them" (rows: List<(u16, Int, u32)>) {
   var points = List<Point>()
