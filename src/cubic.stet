@@ -17,12 +17,28 @@ const whole_bits = 52
 const significand_bits = 11
 const shift_count = 31
 
+// A height is first estimated in fixed point, with this many bits after the point. The estimate is
+// rounded down in seven places, so it's off by less than `max_error` of its units.
+const point_bits = 72
+const max_error = 8
+
+// With coefficients of this many bits, four of them times a significand still fit in an i128.
+const coefficient_bits = 113
+
 // All the samples at one temperature. The total is that of their deviations, in steps.
 pub data Point { temperature: F16, count: Size, total: i128 }
 
 // Each numerator over the denominator is the coefficient of one power of the temperature, lowest
 // first. The temperature and the deviation are both in steps.
-pub type Cubic { numerators: List<Integer>, denominator: Integer } where numerators.size == 4
+pub type Cubic {
+  numerators: List<Integer>,
+  denominator: Integer,
+  scaled: List<Scaled?>,  // For each shift, unless the coefficients are too large there.
+} where numerators.size == 4
+
+// A cubic's coefficients in fixed point, for the temperatures that have one shift. Its variable is
+// the significand over 2^11, which is under 1 in size, so no rounding is magnified.
+type Scaled = [i128; 4]
 
 // Returns none for fewer than four points, which many cubics fit equally well. The points have to
 // be at different temperatures, and each needs a sample.
@@ -42,7 +58,21 @@ pub fn fit(points: [Point]) -> Cubic? {
     determinant(replaced)
   })
 
-  Cubic { numerators, denominator: determinant(columns) }
+  denominator = determinant(columns)
+  scaled = List.filled_by(shift_count, shift => scale(numerators, denominator, shift))
+  Cubic { numerators, denominator, scaled }
+}
+
+fn scale(numerators: [Integer], denominator: Integer, shift: Size) -> Scaled? {
+  var scaled: Scaled = [0; 4]
+  for k, numerator in numerators {
+    dividend = numerator.shl(point_bits + k * (shift + significand_bits))
+    rounded = dividend.div_rounded(denominator, :floor) else panic("a fit's determinant isn't 0")
+    if rounded.magnitude.bit_length() > coefficient_bits { return none }
+    scaled[k] = rounded.to_i128() else panic("a coefficient's bits fit in an i128")
+  }
+
+  scaled
 }
 
 // The kth sum is that of weight * temperature^k. The temperatures that share a shift are added up
@@ -93,6 +123,30 @@ pub type Height { pub readonly whole: Int, pub readonly rest: F64 }
 
 // The temperature is in steps.
 pub fn Cubic.at(self, temperature: Int) -> Height {
+  @quickly_at(temperature) else @slowly_at(temperature)
+}
+
+// Returns just what `slowly_at` does, or none if the estimate's error could change a bit of that.
+fn Cubic.quickly_at(self, temperature: Int) -> Height? {
+  (significand, shift) = split(temperature)
+  if shift >= shift_count or significand << shift != temperature { return none }
+
+  var sum: i128 = 0
+  for coefficient in reverse try @scaled[shift] {
+    sum = ((sum * significand) >> significand_bits) + coefficient
+  }
+
+  half: i128 = i128(1) << (point_bits - 1)
+  whole = (sum + half) >> point_bits
+  rest = sum - (whole << point_bits)
+  if rest.abs() + max_error >= half { return none }
+
+  rounded = F64(rest - max_error)
+  if rounded != F64(rest + max_error) { return none }
+  Height { whole: Int(whole), rest: rounded / F64(2 * half) }
+}
+
+fn Cubic.slowly_at(self, temperature: Int) -> Height {
   var sum = Integer.from_int(0)
   for numerator in reverse @numerators { sum = sum.mul_int(temperature).add(numerator) }
 

@@ -166,3 +166,54 @@ test "the steepest curve has a height at the far end of the floats" {
   expected = -8.0 * 65_504.0 / 6.0 * F64(65_504 * steps_per_unit - 1025).powi(3)
   expect (residual / expected - 1.0).abs() < 1e-11
 }
+
+// Checks the quick height at every `stride`th float, and returns the share of them that have one.
+fn share_of_quick_heights(curve: Cubic, stride: Size) -> F64 {
+  var tried = 0, quick = 0
+  for rank in 0..floats.rank_count by stride {
+    temperature = floats.steps(floats.of_rank(rank))
+    tried += 1
+    height = curve.quickly_at(temperature) else continue
+    expect height == curve.slowly_at(temperature)
+    quick += 1
+  }
+
+  F64(quick) / F64(tried)
+}
+
+test "a sweep's heights are quick, and the same to the last bit" {
+  curve = try fit(points_on(9973, t => (t - 26).pow(3) - 2700 * t + t * t % 97))
+
+  // The other floats are over 1,000 °C from 0, where the curve is far past any deviation.
+  expect share_of_quick_heights(curve, 1) > 0.75
+}
+
+test "no curve's quick heights differ from its slow ones" (rows: [(u16, i32, u8); 5], gain: u8) {
+  var points = List<Point>()
+  for (bits, total, repeats) in rows {
+    temperature = F16.from_bits(bits)
+    if points.all(point => floats.rank(point.temperature) != floats.rank(temperature)) {
+      points.push(Point { temperature, count: Int(repeats) + 1, total: i128(total) << (gain % 16) })
+    }
+  }
+
+  _ = share_of_quick_heights(fit(points) else return, 257)
+}
+
+test "a height that's a hair from where it would round the other way is still right" {
+  // The curve is flat, at a hair from half a step, or from midway between two floats near a
+  // quarter.
+  edge = each(i128(1) << 79, i128(3) << 79, (i128(1) << 78) + (1 << 25), -(i128(1) << 79))
+  for hair in -5000..=5000 by 125 {
+    numerators = [edge + hair, 0, 0, 0].map(n => Integer.from_i128(n))
+    denominator = Integer.from_int(1).shl(80)
+    scaled = List.filled_by(shift_count, shift => scale(numerators, denominator, shift))
+    _ = share_of_quick_heights(Cubic { numerators, denominator, scaled }, 9999)
+  }
+}
+
+test "a temperature that no float has gets its height too" {
+  curve = try fit(points_on(7, t => t * t + 1))
+  temperature = each(2049, -2049, 1 << 41, 25 * steps_per_unit + 1)
+  expect curve.at(temperature) == curve.slowly_at(temperature)
+}
