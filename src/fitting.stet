@@ -28,6 +28,10 @@ pub fn Curve.new(take polynomial: Cubic, points: [Point]) -> Curve {
   Curve { cubic: polynomial, heights }
 }
 
+pub fn Curve.height(self, temperature: F16) -> Height {
+  @heights[floats.rank(temperature)] else panic("the curve was made for this sample's log")
+}
+
 // A curve, and what the samples that it was fitted through show.
 pub data Fit {
   curve: Curve,
@@ -47,9 +51,7 @@ pub data Outlier { offset: Size, residual: F64 }
 pub fn residual(curve: Curve, sample: Record) -> F64 {
   claim identical(result, named_residual(curve, sample))
 
-  height = curve.heights[floats.rank(sample.temperature)]
-    else panic("the curve was made for this sample's log")
-  height.residual(sample.deviation)
+  curve.height(sample.temperature).residual(sample.deviation)
 }
 
 // The residual for claims, which is worked out from the numbers that the sample's bits name.

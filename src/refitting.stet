@@ -7,6 +7,7 @@ import ./dips
 import ./fitting { Band, Curve, Fit, Usage }
 import ./floats
 import ./logs { CounterLog }
+import ./sorted_samples { SortedSamples }
 
 // Starts from the log's plain fit. Returns none if too few samples lie near one curve.
 pub fn refit(log: CounterLog, take plain: Fit, threshold: F64) -> Fit? {
@@ -31,7 +32,7 @@ pub fn refit(log: CounterLog, take plain: Fit, threshold: F64) -> Fit? {
   var cut = doubled_to_hold(threshold, plain.largest.residual)
   sampled = fitting.points_of(log)
   total = fitting.sample_count(sampled)
-  var curve = take plain.curve, used = sampled
+  var curve = take plain.curve, used = sampled, samples = SortedSamples(log)
 
   // This ends. Once the cut stays the same, each new curve lowers the sum of the squared residuals,
   // with each capped at the cut, so no curve comes twice.
@@ -39,7 +40,7 @@ pub fn refit(log: CounterLog, take plain: Fit, threshold: F64) -> Fit? {
     invariant cubic.fit(used) == curve.cubic
 
     cut = max(cut / 2.0, threshold)
-    taken = fitting.points_of(log, Band { curve, cut })
+    taken = samples.points_in(Band { curve, cut })
 
     // Other samples could add up to the same points. But those give the same curve, so the next
     // round would take them again.

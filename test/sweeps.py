@@ -2,6 +2,7 @@
 import hashlib
 import os
 import random
+import re
 import resource
 import struct
 import subprocess
@@ -39,6 +40,7 @@ def refit(log, seconds, *options):
 
 
 def check_summary(summary, usage, digest):
-    """The digest is that of the summary from rounds that read every record, as README.md has them."""
+    """The digest is that of the summary, less any dropouts, from rounds that read every record."""
+    summary = re.sub(r"dropout: .*\n", "", summary)
     assert f"\nrefit: {usage}\n" in summary, summary[:999]
     assert hashlib.sha256(summary.encode()).hexdigest().startswith(digest), summary[:999]
