@@ -22,8 +22,8 @@ const shift_count = 31
 const point_bits = 72
 const max_error = 8
 
-// With coefficients of this many bits, four of them times a significand still fit in an i128.
-const coefficient_bits = 113
+// Four of these times a significand still fit in an i128.
+type Coefficient = i128 where -(i128(1) << 113) < it < i128(1) << 113
 
 // All the samples at one temperature. The total is that of their deviations, in steps.
 pub data Point { temperature: F16, count: Size, total: i128 }
@@ -38,7 +38,7 @@ pub type Cubic {
 
 // A cubic's coefficients in fixed point, for the temperatures that have one shift. Its variable is
 // the significand over 2^11, which is under 1 in size, so no rounding is magnified.
-type Scaled = [i128; 4]
+type Scaled = [Coefficient; 4]
 
 // Returns none for fewer than four points, which many cubics fit equally well. The points have to
 // be at different temperatures, and each needs a sample.
@@ -68,8 +68,7 @@ fn scale(numerators: [Integer], denominator: Integer, shift: Size) -> Scaled? {
   for k, numerator in numerators {
     dividend = numerator.shl(point_bits + k * (shift + significand_bits))
     rounded = dividend.div_rounded(denominator, :floor) else panic("a fit's determinant isn't 0")
-    if rounded.magnitude.bit_length() > coefficient_bits { return none }
-    scaled[k] = rounded.to_i128() else panic("a coefficient's bits fit in an i128")
+    scaled[k] = try Coefficient.of(try rounded.to_i128())
   }
 
   scaled
@@ -131,9 +130,10 @@ fn Cubic.quickly_at(self, temperature: Int) -> Height? {
   (significand, shift) = split(temperature)
   if shift >= shift_count or significand << shift != temperature { return none }
 
-  var sum: i128 = 0
-  for coefficient in reverse try @scaled[shift] {
-    sum = ((sum * significand) >> significand_bits) + coefficient
+  coefficients = try @scaled[shift]
+  var sum: i128 = coefficients[3]
+  for k in reverse 0..3 {
+    sum = ((sum * significand) >> significand_bits) + coefficients[k]
   }
 
   half: i128 = i128(1) << (point_bits - 1)
@@ -141,8 +141,10 @@ fn Cubic.quickly_at(self, temperature: Int) -> Height? {
   rest = sum - (whole << point_bits)
   if rest.abs() + max_error >= half { return none }
 
-  rounded = F64(rest - max_error)
-  if rounded != F64(rest + max_error) { return none }
+  // Both parts are exact, so each sum is rounded once. That's quicker than converting an i128.
+  (high, low) = (F64(Int(rest >> 32)) * F64(1 << 32), Int(rest & 0xffff_ffff))
+  rounded = high + F64(low - max_error)
+  if rounded != high + F64(low + max_error) { return none }
   Height { whole: Int(whole), rest: rounded / F64(2 * half) }
 }
 
