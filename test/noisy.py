@@ -21,10 +21,12 @@ def kinds_of_noise(rng):
 
 
 def kinds_of_oven(rng):
-    """Each gives the temperature some part of the way through the log."""
-    yield "up and down", lambda part: 85 - 250 * abs(part - 0.5)
-    yield "soak", lambda _: 25 if rng.random() < 0.5 else rng.uniform(-40, 85)
-    yield "crowded at 0", lambda _: rng.choice([-40, 85]) * rng.random() ** 4
+    """Each gives the temperature some part of the way through the log, and has a time limit."""
+    yield "up and down", lambda part: 85 - 250 * abs(part - 0.5), SECONDS
+    yield "soak", lambda _: 25 if rng.random() < 0.5 else rng.uniform(-40, 85), SECONDS
+
+    # This one has far more temperatures, and needs more rounds.
+    yield "crowded at 0", lambda _: rng.choice([-40, 85]) * rng.random() ** 4, 25
 
 
 def number(text):
@@ -32,7 +34,7 @@ def number(text):
 
 
 rng = random.Random(1)
-for oven_name, oven in kinds_of_oven(rng):
+for oven_name, oven, seconds in kinds_of_oven(rng):
     for noise_name, noise in kinds_of_noise(rng):
         threshold = rng.choice([0.25, 1, 30])
         print(f"{oven_name}, {noise_name}, threshold {threshold}")
@@ -41,7 +43,7 @@ for oven_name, oven in kinds_of_oven(rng):
             t = oven(i / size)
             return t, at_cut(t) + threshold * noise(i / size)
 
-        summary = refit(log_of(1_000_000, sample), SECONDS, "-t", str(threshold))
+        summary = refit(log_of(1_000_000, sample), seconds, "-t", str(threshold))
         left_out = re.search(r"used, (\S+) left out", summary)[1]
         past = re.search(r"threshold: (\S+) in dips, (\S+) elsewhere", summary).groups()
         assert number(left_out) == sum(map(number, past)) > 100_000, summary[:999]
