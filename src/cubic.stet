@@ -11,7 +11,7 @@ import ./floats { steps_per_unit }
 const root_bits = 128
 
 // A float holds this many bits of a whole number exactly, even after a deviation is subtracted.
-const whole_bits = 52
+pub const whole_bits = 52
 
 // In steps, a float is a significand of this many bits, shifted left by less than `shift_count`.
 const significand_bits = 11

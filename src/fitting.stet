@@ -29,6 +29,8 @@ pub fn Curve.new(take polynomial: Cubic, points: [Point]) -> Curve {
 }
 
 pub fn Curve.height(self, temperature: F16) -> Height {
+  claim identical(result, @cubic.at(floats.signed_steps(temperature.bits())))
+
   @heights[floats.rank(temperature)] else panic("the curve was made for this sample's log")
 }
 
@@ -58,8 +60,11 @@ pub fn residual(curve: Curve, sample: Record) -> F64 {
 pub spec fn named_residual(curve: Curve, sample: Record) -> F64 {
   opaque
 
-  fitted = curve.cubic.at(floats.signed_steps(sample.temperature.bits()))
-  (F64(floats.signed_steps(sample.deviation.bits()) - fitted.whole) - fitted.rest) / 16_777_216.0
+  residual_from(curve.cubic.at(floats.signed_steps(sample.temperature.bits())), sample.deviation)
+}
+
+pub spec fn residual_from(height: Height, deviation: F16) -> F64 {
+  (F64(floats.signed_steps(deviation.bits()) - height.whole) - height.rest) / 16_777_216.0
 }
 
 // Returns none unless there are samples in range at four or more temperatures.
@@ -99,8 +104,10 @@ pub data Band { curve: read Curve, cut: F64 }
 
 // Sums up the samples in range, or just those in a band. Returns a point for each of their
 // temperatures, coldest first. However long the log is, that's fewer than 65,536 points, and the
-// cubic through them is the one through the samples.
+// cubic through them is the one through the samples. With a band, this is the plain version of
+// `SortedSamples.points_in`.
 pub fn points_of(log: CounterLog, band: Band? = none) -> List<Point> {
+  claim result == points_taken(log, band, floats.rank_count)
   claim every point in result { point.count > 0 and sums_up(point, log, band, log.size()) }
 
   // No temperature comes twice, and no sample is missed.
@@ -120,7 +127,7 @@ pub fn points_of(log: CounterLog, band: Band? = none) -> List<Point> {
 
   for index in 0..log.size() {
     invariant every rank, point in points {
-      floats.rank(point.temperature) == rank and sums_up(point, log, band, index)
+      point.temperature == floats.of_rank(rank) and sums_up(point, log, band, index)
     }
 
     invariant points.sum(point => point.count)
@@ -134,6 +141,7 @@ pub fn points_of(log: CounterLog, band: Band? = none) -> List<Point> {
     point.total += floats.steps(sample.deviation)
   }
 
+  proof filter_is_taken(points, log, band, floats.rank_count)
   points.retain(point => point.count > 0)
   points
 }

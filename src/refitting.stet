@@ -16,7 +16,8 @@ pub fn refit(log: CounterLog, take plain: Fit, threshold: F64) -> Fit? {
 
   // The curve is the fit of exactly those samples in range that aren't past the threshold from it.
   claim if result is some(fit) {
-    cubic.fit(fitting.points_of(log, Band { curve: fit.curve, cut: threshold })) == fit.curve.cubic
+    band = Band { curve: fit.curve, cut: threshold }
+    cubic.fit(fitting.points_taken(log, band, floats.rank_count)) == fit.curve.cubic
   }
 
   // Those are the ones that it counts as used, and they're at least half. The number left out is
@@ -37,7 +38,7 @@ pub fn refit(log: CounterLog, take plain: Fit, threshold: F64) -> Fit? {
   // This ends. Once the cut stays the same, each new curve lowers the sum of the squared residuals,
   // with each capped at the cut, so no curve comes twice.
   loop {
-    invariant cubic.fit(used) == curve.cubic
+    invariant cubic.fit(used) == curve.cubic and identical(samples.log, log)
 
     cut = max(cut / 2.0, threshold)
     taken = samples.points_in(Band { curve, cut })
@@ -58,6 +59,7 @@ pub fn refit(log: CounterLog, take plain: Fit, threshold: F64) -> Fit? {
   }
 
   proof taken_or_past(log, Band { curve, cut }, log.size())
+  proof fitting.points_add_up(log, Band { curve, cut }, floats.rank_count)
   count = fitting.sample_count(used)
   Fit {
     ..fitting.measure(log, curve, used, threshold),
