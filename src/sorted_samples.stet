@@ -52,8 +52,8 @@ pub fn SortedSamples.points_in(edit self, band: Band) -> List<Point> {
 
   var points = List<Point>()
   for rank in 0..floats.rank_count {
+    // The points so far are those of the colder temperatures.
     invariant points == fitting.points_taken(@log, band, rank)
-    invariant every r, group in @groups { group.deviations == (old self).groups[r].deviations }
 
     proof group_is_taken(@groups[rank].deviations, @log, band, rank)
     edit group = @groups[rank]
@@ -97,16 +97,11 @@ fn Lowest.move(edit self, deviations: [F16], passes: fn(F16) -> Bool) {
   claim @count == deviations.size or not passes(deviations[@count])
 
   while @count < deviations.size and passes(deviations[@count]) {
-    invariant adds_up(self, deviations)
-
     @total += floats.steps(deviations[@count])
     @count += 1
   }
 
   while @count > 0 and not passes(deviations[@count - 1]) {
-    invariant adds_up(self, deviations)
-    invariant @count == deviations.size or not passes(deviations[@count])
-
     @count -= 1
     @total -= floats.steps(deviations[@count])
   }

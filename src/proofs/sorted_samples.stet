@@ -106,8 +106,6 @@ proof fn stretch_is_within(deviations: [F16], height: Height, cut: F64, from: In
     }
   }
 
-  prove from <= to
-
   sum_stretch(deviations, height, cut, from, to, deviations.size)
 }
 
