@@ -13,6 +13,9 @@ const root_bits = 128
 // A float holds this many bits of a whole number exactly, even after a deviation is subtracted.
 pub const whole_bits = 52
 
+// The normal equations have the sums of the temperatures' powers from 0 to 6.
+const moment_count = 7
+
 // In steps, a float is a significand of this many bits, shifted left by less than `shift_count`.
 const significand_bits = 11
 const shift_count = 31
@@ -47,7 +50,7 @@ pub fn fit(points: [Point]) -> Cubic? {
 
   if points.size < 4 { return none }
 
-  moments = power_sums(points, 7, point => point.count)
+  moments = power_sums(points, moment_count, point => point.count)
   right = power_sums(points, 4, point => point.total)
 
   // Cramer's rule. The matrix is positive definite, so its determinant is above 0.
@@ -76,14 +79,16 @@ fn scale(numerators: [Integer], denominator: Integer, shift: Size) -> Scaled? {
 
 // The kth sum is that of weight * temperature^k. The temperatures that share a shift are added up
 // without it, which is exact in 128 bits for any log that fits in memory, and far quicker.
-fn power_sums(points: [Point], count: Size, weight: fn(Point) -> i128) -> List<Integer> {
-  var by_shift = List.filled(shift_count, List.filled(count, i128(0)))
+inline fn power_sums(points: [Point], count: Size, weight: fn(Point) -> i128) -> List<Integer> {
+  require count <= moment_count
+
+  var by_shift = [[i128(0); moment_count]; shift_count]
   for point in points {
     (significand, shift) = split(floats.steps(point.temperature))
     var term = weight(point)
-    for k, edit sum in by_shift[shift] {
+    for k in 0..count {
       if k > 0 { term *= significand }
-      sum += term
+      by_shift[shift][k] += term
     }
   }
 
@@ -130,11 +135,8 @@ fn Cubic.quickly_at(self, temperature: Int) -> Height? {
   (significand, shift) = split(temperature)
   if shift >= shift_count or significand << shift != temperature { return none }
 
-  coefficients = try @scaled[shift]
-  var sum: i128 = coefficients[3]
-  for k in reverse 0..3 {
-    sum = ((sum * significand) >> significand_bits) + coefficients[k]
-  }
+  [a0, a1, a2, a3] = try @scaled[shift]
+  sum = a0 + times(a1 + times(a2 + times(a3, significand), significand), significand)
 
   half: i128 = i128(1) << (point_bits - 1)
   whole = (sum + half) >> point_bits
@@ -146,6 +148,15 @@ fn Cubic.quickly_at(self, temperature: Int) -> Height? {
   rounded = high + F64(low - max_error)
   if rounded != high + F64(low + max_error) { return none }
   Height { whole: Int(whole), rest: rounded / F64(2 * half) }
+}
+
+// Multiplies by the significand over 2^11, and rounds down. The product can't wrap, and a guard for
+// that would take longer than it does.
+inline fn times(x: i128, significand: Int) -> i128 {
+  proved require x.abs() <= i128(1) << 115 and significand.abs() <= 1 << significand_bits
+  claim result.abs() <= x.abs()
+
+  (x *% i128(significand)) >> significand_bits
 }
 
 fn Cubic.slowly_at(self, temperature: Int) -> Height {

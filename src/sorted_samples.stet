@@ -11,6 +11,9 @@ import ./fitting { Band }
 import ./floats
 import ./logs { CounterLog }
 
+// A round would otherwise wait for memory at both ends of every stretch.
+const prefetch_distance = 8
+
 pub type SortedSamples { pub readonly log: read CounterLog, groups: List<Group> }
   where groups.size == floats.rank_count
   claim every rank, group in @groups {
@@ -54,6 +57,11 @@ pub fn SortedSamples.points_in(edit self, band: Band) -> List<Point> {
   for rank in 0..floats.rank_count {
     // The points so far are those of the colder temperatures.
     invariant points == fitting.points_taken(@log, band, rank)
+
+    if @groups.get(rank + prefetch_distance) is some(later) {
+      later.deviations.prefetch(later.below.count)
+      later.deviations.prefetch(later.not_above.count)
+    }
 
     proof group_is_taken(@groups[rank].deviations, @log, band, rank)
     edit group = @groups[rank]
