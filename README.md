@@ -54,7 +54,7 @@ read as a log, and 3 if output was lost. A closed pipe, as after `| head`, ends 
 
 Whatever doesn't start with `FCL1` is refused without reading the rest. A log is held in memory, at
 about 7 bytes a record. On one core, a summary takes about 15 ns a record, and the full listing about
-75 ns. The fit adds about 3 µs for each different temperature.
+75 ns. The fit adds about 0.1 µs for each different temperature of a usual sweep.
 
 ## Signs of a bad log
 These lines follow the count of records. They don't depend on any option, and appear even with no fit.
@@ -112,9 +112,22 @@ A refit has limits:
   and moves a turnover by 6 °C.
 - **A far stray temperature needs `--range`.** The curve passes close to a lone reading at 850 °C, so
   a refit uses it and leaves out good samples. It may then give up, or report a wrong curve.
-- **Each round reads the whole log.** A sweep of 20 million records with a deep dip takes 2 to 3 s.
-  If noise or hysteresis puts many samples near the threshold, it needs more rounds, and such sweeps
-  have taken up to 40 s.
+- **Noise makes it slower.** If many samples are near the threshold, it can need thousands of rounds.
+  Each takes about 3 ms on a dense sweep, however long the log is. A refit also keeps a sorted copy
+  of the deviations, at about 4 bytes a record.
+
+These times were measured with `--summary --refit` on one core, for sweeps from -40 to 85 °C:
+
+| Sweep | Records | Time |
+|-|-|-|
+| A 40 ppm dip, with little noise | 20 million | 1.2 s |
+| Up and back down, 0.8 ppm high and then 0.8 low, with Gaussian noise of 0.3 | 20 million | 2 s |
+| Evenly spread noise of ±1.7 ppm | 1 million | 1.5 s |
+| The same | 5 million | 3.7 s |
+| The same | 20 million | 7.5 s |
+
+The number of rounds depends on how the noise falls. Thirteen other draws of the last sweep took from
+6 to 14 s, except for one that took 23 s.
 
 ## Joining the pieces of one dip
 A span ends where the residual changes sign, so an S-shaped or ragged dip comes out in pieces:
@@ -169,6 +182,7 @@ The samples that are used:
   `--range`. The count of those outside is right.
 - Neither `--range` nor `--refit` changes which samples are kept, or their values or offsets.
 - The plain fit uses every sample in range, and no other.
+- Each round of a refit takes from its sorted samples just those that reading the log would.
 - If a refit gives a curve, it uses exactly the samples in range that are within the threshold of
   that curve, and those are at least half. Its counts of samples used and left out are right.
 
@@ -204,7 +218,8 @@ The row for a record:
   from their residuals. They don't cover solving for the cubic, or working out its height at a
   temperature. A residual is the exact deviation less that height, rounded to a 64-bit float.
 - Each step is proved by itself. Reading the options, passing results from one step to the next,
-  printing every row, and writing the summary are only tested.
+  printing every row, and writing the summary are only tested. The exception is a second header,
+  which is followed from the bytes that were read to the exit code.
 - Only decoding is proved never to crash. The other rules hold whenever a step finishes, and nothing
   is proved about how long that takes.
 
@@ -212,6 +227,7 @@ The row for a record:
 - That a kept value is printed exactly. This is tested on every finite bit pattern.
 - The fit, the turnovers and the residuals, against hand-worked cases and a fit in exact fractions.
   That includes crowded temperatures, stray records and soaks of millions of samples.
+- That the quick way to work out the curve's height gives the same bits as the one in big integers.
 - That a refit follows the rounds above, ends, and gives up only when it should, against a model in
   exact fractions. That includes the residuals of samples where the curve is huge.
 - Reading `--range` and `--join`, and that the summary's `fit from` and `residuals:` go by the
@@ -220,5 +236,8 @@ The row for a record:
 - That a sample whose exact residual is just the threshold isn't marked, and one that's past it by a
   part in 10^15 is.
 - Which sample is the peak when several tie, and which side a tie takes, on flat and bent curves.
-- The summary's text, a row's flags and residual, and the exit codes, on logs of up to 20 million
-  records.
+- The summary's text, a row's flags and residual, and the other exit codes, on logs of up to 20
+  million records.
+- That the wrong file is refused at its first wrong byte, and how much memory that and a long log
+  take.
+- How long a noisy refit takes. `slow/refits.py` has the longest ones, and is run by hand.
