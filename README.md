@@ -107,9 +107,11 @@ takes fewer than half of the samples in range, or fewer than four temperatures, 
 `no fit: too few samples lie near one curve`, and the exit code is 1.
 
 A refit has limits:
-- **It can't always tell a dip from the curve.** At the end of a sparse sweep, the curve can bend to
-  meet a dip. With a sample every 20 °C from -40 to 80 °C, a 5 ppm dip at the last one isn't flagged,
-  and moves a turnover by 6 °C.
+- **It can't always tell a dip from the curve.** At the end of a sweep that's sparse, or short
+  however dense it is, the curve can bend to meet a dip, and the report gives no warning. With a
+  sample every 20 °C from -40 to 80 °C, a 5 ppm dip at the last one isn't flagged, and moves a
+  turnover by 6 °C. With one every degree from 0 to 70 °C, and 5 ppm low from 65 °C up, a turnover
+  that's really at 55 °C is put at 76.27 °C.
 - **A far stray temperature needs `--range`.** The curve passes close to a lone reading at 850 °C, so
   a refit uses it and leaves out good samples. It may then give up, or report a wrong curve.
 - **Noise makes it slower.** If many samples are near the threshold, it can need thousands of rounds.

@@ -1687,3 +1687,10 @@ test "a file with a second header anywhere says so, and never exits with 0" (
     }
   })
 }
+
+test "a refit bends to a dip at the end of a short sweep, as README.md warns" with scenarios {
+  rows = List.filled_by(71, t => (F64(t), at_cut(F64(t)) - if t >= 65 { 5.0 } else { 0.0 }))
+  with_log(crystal_7(rows), () => {
+    expect run_command("log -s --refit").stdout.contains("\nturnover at 76.27 C: minimum of ")
+  })
+}
