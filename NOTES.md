@@ -1,12 +1,7 @@
 # Notes
 
 ## Open questions
-- **Should `--join` reach across a sample that's within the threshold?** By the ticket's two
-  conditions it would. But the joined dip would then cover that sample, which SPEC.md and rule 5
-  forbid, and the ticket doesn't lift that rule. So for now such dips stay apart. That leaves an
-  S-shaped dip in two if it was sampled where it crosses the curve, and a ragged one in pieces
-  wherever it comes back within the threshold. To join those, the rule would have to be about a
-  dip's pieces, and not all that lies between its ends.
+None.
 
 ## Rules that must always hold
 1. A sample is thrown out exactly when one of its two floats has an all-ones exponent or is subnormal.

@@ -151,7 +151,8 @@ curve, or the colder if they tie. The option works with `--range` and `--refit`.
 
 **A sample that's within the threshold keeps two dips apart,** however near they are, since a dip
 covers only samples that are past it. So an S-shaped dip that was sampled just where it crosses the
-curve is still reported as two.
+curve is still reported as two. A fine sweep nearly always has such a sample, so **the option seldom
+joins anything on a sweep with steps finer than about 0.5 °C.**
 
 ## The log
 Numbers are little-endian, and floats are IEEE 754 binary16.
