@@ -64,7 +64,9 @@ These lines follow the count of records. They don't depend on any option, and ap
 
 A dropout is a whole run of two or more rejected records, as when a crystal stops. Each gets a line,
 in the log's order, with the temperatures of the records just before and after it, where there are
-any. **A dropout isn't a dip, and changes no exit code,** so a screen has to look for its line.
+any. **A dropout isn't a dip, and changes no exit code,** so a screen has to look for its line. A
+temperature within 0.00006 °C of 0 is subnormal, unless it's 0 itself, so a sweep of millions of
+records can have a dropout or two there with no fault in the crystal.
 
 A second header is any two whole records in a row that start with `FCL1` and end with the log's own
 nominal frequency. Only the first is named, and the exit code is 1. Its bytes are still decoded as
