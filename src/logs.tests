@@ -1,8 +1,8 @@
 import ./sample_logs
 
 test "a log, worked by hand" {
-  bytes =
-    sample_logs.header() + [0x00, 0xc1, 0x40, 0x4e, 0x34, 0x12, 0x01, 0x7e, 0x40, 0x4e, 0, 0, 9]
+  header: List<u8> = ['F', 'C', 'L', '1', 0x12, 0x04, 0, 0, 0x80, 0x96, 0x98, 0]
+  bytes = header + [0x00, 0xc1, 0x40, 0x4e, 0x34, 0x12, 0x01, 0x7e, 0x40, 0x4e, 0, 0, 9]
   log = decode(bytes)
   expect log.serial == 1042 and log.nominal_hz == 10_000_000 and log.size() == 2
 

@@ -1,6 +1,7 @@
 // These tests run the real main on a simulated machine.
 import server/scenarios { CommandResult, run_command, start_command, write_file }
-import ./sample_logs
+import ./sample_logs { crystal }
+import ./sample_sweeps { at_cut, half_degree_sweep, sweep_with_dips }
 
 const readme_sample: [u8] = embed "../samples/crystal-1042.fcl"
 
@@ -91,20 +92,6 @@ test "a fit, worked by hand" with scenarios {
   })
 }
 
-// An AT cut, sampled at every degree. It drops by 4 ppm from 50 to 52 °C, where the counter also
-// misses a reading, and jumps by 3 ppm at -10 °C.
-fn sweep_with_dips() -> List<u8> {
-  var rows = List<(F64, F64)>()
-  for t in -40..=85 {
-    x = F64(t - 25)
-    jump = if t is 50..=52 { -4.0 } else if t == -10 { 3.0 } else { 0.0 }
-    rows.push((F64(t), 1e-4 * x * x * x - 0.27 * x + jump))
-    if t == 50 { rows.push((50.5, F64.nan())) }
-  }
-
-  sample_logs.of_numbers(rows)
-}
-
 // The offset and the status of each record that isn't simply kept.
 fn marked(report: Str) -> List<Text> {
   rows = (report.cut_text("status\n").1 else panic("the report lists its records")).lines()
@@ -112,7 +99,7 @@ fn marked(report: Str) -> List<Text> {
 }
 
 test "dips are flagged, and their samples are marked" with scenarios {
-  with_log(sweep_with_dips(), () => {
+  with_log(sample_logs.of_numbers(sweep_with_dips()), () => {
     result = run_command("log")
     expect result.exit_code == 0
     expect result.stdout.contains("\n2 activity dips (past 1 ppm, at most 5 C wide)\n")
@@ -178,7 +165,7 @@ test "a residual of just a decimal threshold isn't past it" with scenarios {
 }
 
 test "the options set how large and how narrow a dip is" with scenarios {
-  with_log(sweep_with_dips(), () => {
+  with_log(sample_logs.of_numbers(sweep_with_dips()), () => {
     report = run_command("log --threshold 3.2 --max-width 1.5").stdout
     expect report.contains("\n0 activity dips (past 3.2 ppm, at most 1.5 C wide)\n")
     expect report.contains("  too wide for a dip: 50 to 52 C, 3 samples, peak -3.")
@@ -280,9 +267,10 @@ test "a stray sample beside crowded ones doesn't cost the curve its cubic term" 
 
 test "a tail changes nothing in a report but its own line, and the exit code" with scenarios {
   // Five bytes of this record hold both of its floats, which would be a dip.
-  tail = sample_logs.of_numbers([(20.0, 99.0)])[12..12 + each(1..=5)]
-  with_log(sweep_with_dips(), () => {
-    write_file("cut", sweep_with_dips() + tail)
+  tail = sample_logs.record(20.0, 99.0)[..each(1..=5)]
+  whole = sample_logs.of_numbers(sweep_with_dips())
+  with_log(whole, () => {
+    write_file("cut", whole + tail)
     line = "truncated tail: {tail.size.with_noun("byte", "bytes")} at offset 774, not decoded\n"
     expect run_command("cut") == CommandResult {
       exit_code: 1,
@@ -292,6 +280,8 @@ test "a tail changes nothing in a report but its own line, and the exit code" wi
   })
 }
 
+const not_a_log = "fclog: not a counter log: it doesn't start with FCL1\n"
+
 test "what can't be read as a log is refused with 2" with scenarios {
   with_log("FCL1", () => {
     expect run_command("log") == CommandResult {
@@ -299,17 +289,13 @@ test "what can't be read as a log is refused with 2" with scenarios {
       stderr: "fclog: the log ends before the end of its 12-byte header\n",
     }
 
-    expect run_command("-", input: "temperature,deviation\n") == CommandResult {
-      exit_code: 2,
-      stderr: "fclog: not a counter log: it doesn't start with FCL1\n",
-    }
+    expect run_command("-", input: "temperature,ppm\n-40,-10.9\n")
+      == CommandResult { exit_code: 2, stderr: not_a_log }
 
     expect run_command("x")
       == CommandResult { exit_code: 2, stderr: "fclog: \"x\": no such file or folder\n" }
   })
 }
-
-const not_a_log = "fclog: not a counter log: it doesn't start with FCL1\n"
 
 test "a stream of zero bytes is refused before it ends" with scenarios {
   with_log([], () => {
@@ -342,13 +328,6 @@ test "a stream is refused at its first wrong byte, and otherwise read to its end
     whole = run_command("log")
     expect process.wait_for_exit(1m) == whole.exit_code
     expect process.stdout() == whole.stdout and process.stderr() == whole.stderr
-  })
-}
-
-test "a table of numbers is refused" with scenarios {
-  with_log([], () => {
-    expect run_command("-", input: "temperature,ppm\n-40,-10.9\n")
-      == CommandResult { exit_code: 2, stderr: not_a_log }
   })
 }
 
@@ -385,13 +364,6 @@ test "the sample in README.md" with scenarios {
   })
 }
 
-// A log of a crystal of 4,194,304 Hz, as the owner's cases have.
-fn crystal(serial: u32, rows: [(F64, F64)]) -> List<u8> {
-  concat(["FCL1", serial.le_bytes(), u32(4_194_304).le_bytes(), sample_logs.of_numbers(rows)[12..]])
-}
-
-fn crystal_7(rows: [(F64, F64)]) -> List<u8> { crystal(7, rows) }
-
 test "a stray temperature outside the range is kept, and isn't fitted" with scenarios {
   rows = [
     (0.0, 2.5),
@@ -410,7 +382,7 @@ test "a stray temperature outside the range is kept, and isn't fitted" with scen
     (1024.0, F64.nan()),
   ]
 
-  with_log(crystal_7(rows), () => {
+  with_log(crystal(7, rows), () => {
     expect run_command("log --range -40:84") == CommandResult {
       stdout: """
         crystal 7, nominal 4194304 Hz
@@ -451,7 +423,7 @@ test "a stray temperature outside the range is kept, and isn't fitted" with scen
 }
 
 test "a range is two finite numbers in order" with scenarios {
-  with_log(sweep_with_dips(), () => {
+  with_log(sample_logs.of_numbers(sweep_with_dips()), () => {
     for range in [
       "85:-40", "5", "5:", ":5", "1:2:3", "a:b", "nan:5", "0:inf", "-inf:0", "0:1e999",
     ] {
@@ -531,7 +503,7 @@ test "a refit leaves a deep dip out of the curve" with scenarios {
     (84.0, 7.23828125),
   ]
 
-  with_log(crystal_7(rows), () => {
+  with_log(crystal(7, rows), () => {
     expect run_command("log -s --refit") == CommandResult {
       stdout: """
         crystal 7, nominal 4194304 Hz
@@ -577,7 +549,7 @@ test "a refit judges each sample by itself, and the sweep ends at the last one u
     (84.0, 17.234375),
   ]
 
-  with_log(crystal_7(rows), () => {
+  with_log(crystal(7, rows), () => {
     expect run_command("log --refit") == CommandResult {
       stdout: """
         crystal 7, nominal 4194304 Hz
@@ -649,7 +621,7 @@ test "a refit goes by the samples in range" with scenarios {
     (6400.0, 4.0),
   ]
 
-  with_log(crystal_7(rows), () => {
+  with_log(crystal(7, rows), () => {
     expect run_command("log -s --range 4:71.5 --refit") == CommandResult {
       stdout: """
         crystal 7, nominal 4194304 Hz
@@ -692,7 +664,7 @@ test "a refit uses a sample that's just the threshold from the curve" with scena
     (80.0, 4.0),
   ]
 
-  with_log(crystal_7(rows), () => {
+  with_log(crystal(7, rows), () => {
     expect run_command("log --refit") == CommandResult {
       stdout: """
         crystal 7, nominal 4194304 Hz
@@ -744,7 +716,7 @@ test "a refit gives up on scattered samples" with scenarios {
     (80.0, 12.0),
   ]
 
-  with_log(crystal_7(rows), () => {
+  with_log(crystal(7, rows), () => {
     expect run_command("log -s --refit") == CommandResult {
       exit_code: 1,
       stdout: """
@@ -761,7 +733,7 @@ test "a refit gives up on scattered samples" with scenarios {
 test "with no plain fit, a refit changes nothing" with scenarios {
   rows = [(0.0, 2.5), (8.0, 4.49609375), (16.0, 5.49609375), (24.0, 5.49609375), (32.0, 5.0)]
 
-  with_log(crystal_7(rows), () => {
+  with_log(crystal(7, rows), () => {
     expect run_command("log --range 8:24 --refit") == CommandResult {
       exit_code: 1,
       stdout: """
@@ -836,7 +808,7 @@ test "the sample in README.md, with both options" with scenarios {
 
 // A dip that's above the curve at 49 and 49.5 °C, and below it at 50.5 and 51 °C.
 fn s_shaped_dip() -> List<u8> {
-  crystal_7([
+  crystal(7, [
     (0.0, 7.3984375),
     (8.0, 10.0),
     (16.0, 10.5),
@@ -956,7 +928,7 @@ test "a ragged dip is joined as far as the width limit allows" with scenarios {
     (87.0, 14.0),
   ]
 
-  with_log(crystal_7(rows), () => {
+  with_log(crystal(7, rows), () => {
     expect run_command("log -s --refit --join 2") == CommandResult {
       stdout: """
         crystal 7, nominal 4194304 Hz
@@ -1021,7 +993,7 @@ test "a joined dip takes the colder of two peaks that tie" with scenarios {
     (0.0, 8.0),
   ]
 
-  with_log(crystal_7(rows), () => {
+  with_log(crystal(7, rows), () => {
     expect run_command("log -s --refit --join 1") == CommandResult {
       stdout: """
         crystal 7, nominal 4194304 Hz
@@ -1077,7 +1049,7 @@ test "a span that's too wide is never joined" with scenarios {
     (1024.0, 8.9921875),
   ]
 
-  with_log(crystal_7(rows), () => {
+  with_log(crystal(7, rows), () => {
     expect run_command("log -w 2 -s --range 0:90 --refit --join 3") == CommandResult {
       stdout: """
         crystal 7, nominal 4194304 Hz
@@ -1143,7 +1115,7 @@ test "dips are numbered after joining" with scenarios {
     (87.0, 14.0),
   ]
 
-  with_log(crystal_7(rows), () => {
+  with_log(crystal(7, rows), () => {
     expect run_command("log --join 2.5") == CommandResult {
       stdout: """
         crystal 7, nominal 4194304 Hz
@@ -1242,17 +1214,9 @@ test "joining changes nothing in a report with no fit" with scenarios {
   })
 }
 
-// The curve of the owner's sweeps, in ppm.
-fn at_cut(t: F64) -> F64 { 1e-4 * (t - 25.0).powi(3) - 0.27 * (t - 25.0) }
-
-// A sweep from -40 to 85 °C in steps of 0.5, which is `error` ppm off that curve.
-fn half_degree_sweep(error: fn(F64) -> F64) -> List<(F64, F64)> {
-  List.filled_by(251, i => F64(i) / 2.0 - 40.0).map(t => (t, at_cut(t) + error(t)))
-}
-
 test "a crystal that stops has a dropout, which isn't a dip" with scenarios {
   rows = half_degree_sweep(t => if 50.0 <= t <= 53.0 { F64.nan() } else { 0.0 })
-  with_log(crystal_7(rows), () => {
+  with_log(crystal(7, rows), () => {
     result = run_command("log -s")
     expect result.exit_code == 0 and result.stdout.contains("\n0 activity dips ")
     expect result.stdout.lines()[1..4] == [
@@ -1286,7 +1250,7 @@ test "a lone rejected record is no dropout" with scenarios {
     (84.0, 12.2421875),
   ]
 
-  with_log(crystal_7(rows), () => {
+  with_log(crystal(7, rows), () => {
     expect run_command("log -s") == CommandResult {
       stdout: """
         crystal 7, nominal 4194304 Hz
@@ -1325,7 +1289,7 @@ test "a dropout at an end of the log has only one temperature" with scenarios {
     (6e-8, 12.2421875),
   ]
 
-  with_log(crystal_7(rows), () => {
+  with_log(crystal(7, rows), () => {
     expect run_command("log") == CommandResult {
       stdout: """
         crystal 7, nominal 4194304 Hz
@@ -1366,7 +1330,7 @@ test "a dropout at an end of the log has only one temperature" with scenarios {
 test "a dropout of the whole log has no temperatures, and precedes the tail" with scenarios {
   rows = [(0.0, F64.nan()), (4.0, F64.nan())]
 
-  with_log(crystal_7(rows) + [0x00, 0x7e, 0x00], () => {
+  with_log(crystal(7, rows) + [0x00, 0x7e, 0x00], () => {
     expect run_command("log -s") == CommandResult {
       exit_code: 1,
       stdout: """
@@ -1405,7 +1369,7 @@ test "dropouts are in the log's order, whatever the range" with scenarios {
     (0.0, 7.3984375),
   ]
 
-  with_log(crystal_7(rows), () => {
+  with_log(crystal(7, rows), () => {
     expect run_command("log -s --range 16:84 --refit") == CommandResult {
       stdout: """
         crystal 7, nominal 4194304 Hz
@@ -1435,7 +1399,7 @@ test "dropouts are in the log's order, whatever the range" with scenarios {
 
 test "a long dropout has its count in groups, and every digit of its temperatures" with scenarios {
   rows = [(0.1, 1.0)] + List.filled(1000, (20.0, F64.nan())) + [(-33.3, 1.0)]
-  with_log(crystal_7(rows), () => {
+  with_log(crystal(7, rows), () => {
     expect run_command("log -s").stdout.lines()[2]
       == "dropout: 1,000 rejected records from offset 18, after 0.0999755859375 C, before -33.3125 C"
   })
@@ -1447,7 +1411,7 @@ type Reading = good | nan | infinite | subnormal
 // Few temperatures, so that many logs have no fit.
 type Degrees = Int where -3 <= it <= 3
 
-// The lines that a log's dropouts should get, by the owner's words. None is a lost temperature.
+// The lines that a log's dropouts should get, by the rule in README.md. None is a lost temperature.
 fn dropout_lines(rows: [(Degrees?, Reading)]) -> List<Text> {
   var lines = List<Text>(), first = 0
   for run in rows.chunks_by(((t, reading)) => t is not none and reading == :good) {
@@ -1494,7 +1458,7 @@ const mixes_logs = "fclog: the log has a second header, so the report mixes logs
 
 test "one crystal's clean log doesn't hide another's" with scenarios {
   dipped = half_degree_sweep(t => if 50.0 <= t <= 52.0 { -5.0 } else { 0.0 })
-  with_log(crystal_7(half_degree_sweep(_ => 0.0)) + crystal(8, dipped), () => {
+  with_log(crystal(7, half_degree_sweep(_ => 0.0)) + crystal(8, dipped), () => {
     result = run_command("log -s")
     expect result.exit_code == 1 and result.stderr == mixes_logs
     expect result.stdout.lines()[2]
@@ -1527,7 +1491,7 @@ test "a second header is still decoded as records" with scenarios {
 
   dipped = clean.map(((t, ppm)) => (t, if 49.0 <= t <= 50.0 { 3.0 } else { ppm }))
 
-  with_log(crystal_7(clean) + crystal(8, dipped), () => {
+  with_log(crystal(7, clean) + crystal(8, dipped), () => {
     expect run_command("log -s") == CommandResult {
       exit_code: 1,
       stdout: """
@@ -1569,7 +1533,7 @@ test "only the first second header is named, between the dropouts and the tail" 
 
   stopped = clean.map(((t, ppm)) => (t, if 24.0 <= t <= 32.0 { F64.nan() } else { ppm }))
 
-  with_log(crystal_7(clean) + crystal(9, stopped) + crystal(11, []) + [0], () => {
+  with_log(crystal(7, clean) + crystal(9, stopped) + crystal(11, []) + [0], () => {
     expect run_command("log -s --range 4:84") == CommandResult {
       exit_code: 1,
       stdout: """
@@ -1622,7 +1586,7 @@ test "a record that only spells FCL1 is no header" with scenarios {
     (84.0, 12.2421875),
   ]
 
-  with_log(crystal_7(rows), () => {
+  with_log(crystal(7, rows), () => {
     expect run_command("log -s --refit") == CommandResult {
       stdout: """
         crystal 7, nominal 4194304 Hz
@@ -1652,11 +1616,11 @@ type Piece = sample(Degrees) | lost | header(u32) | foreign_header | half_header
 
 fn Piece.bytes(self) -> List<u8> {
   match self {
-    :sample(t) => crystal_7([(F64(t), 1.5)]).split_off(12)
-    :lost => crystal_7([(0.0, F64.nan())]).split_off(12)
+    :sample(t) => sample_logs.record(F64(t), 1.5)
+    :lost => sample_logs.record(0.0, F64.nan())
     :header(serial) => crystal(serial, [])
     :foreign_header => sample_logs.header()
-    :half_header => copy crystal_7([])[..6]
+    :half_header => copy crystal(7, [])[..6]
     :stray_byte => [0]
   }
 }
@@ -1667,7 +1631,7 @@ test "a file with a second header anywhere says so, and never exits with 0" (
   options: OptionSet,
 ) with scenarios {
   sweep = List.filled_by(if has_fit { 9 } else { 0 }, t => (F64(t) / 8.0, 1.5))
-  bytes = crystal_7(sweep) + pieces.flat_map(piece => piece.bytes())
+  bytes = crystal(7, sweep) + pieces.flat_map(piece => piece.bytes())
   var expected = List<Text>()
   for at in 12..bytes.size - 11 by 6 {
     both = bytes[at..at + 12]
@@ -1690,7 +1654,7 @@ test "a file with a second header anywhere says so, and never exits with 0" (
 
 test "a refit bends to a dip at the end of a short sweep, as README.md warns" with scenarios {
   rows = List.filled_by(71, t => (F64(t), at_cut(F64(t)) - if t >= 65 { 5.0 } else { 0.0 }))
-  with_log(crystal_7(rows), () => {
+  with_log(crystal(7, rows), () => {
     expect run_command("log -s --refit").stdout.contains("\nturnover at 76.27 C: minimum of ")
   })
 }

@@ -1,20 +1,31 @@
 // Builds logs for the tests.
 import half { F16 }
 
-// Crystal 1042, of 10 MHz.
-pub fn header() -> List<u8> { ['F', 'C', 'L', '1', 0x12, 0x04, 0, 0, 0x80, 0x96, 0x98, 0] }
+pub fn header(serial: u32 = 1042, nominal_hz: u32 = 10_000_000) -> List<u8> {
+  concat(["FCL1", serial.le_bytes(), nominal_hz.le_bytes()])
+}
+
+// The temperature and the deviation are rounded to 16 bits.
+pub fn record(t: F64, ppm: F64, flags: u16 = 0) -> List<u8> {
+  words(F16.from_f64(ppm).bits(), F16.from_f64(t).bits(), flags)
+}
 
 // A log with a record for each deviation, temperature and flags word.
 pub fn of_words(rows: [(u16, u16, u16)]) -> List<u8> {
-  var bytes = header()
-  for (deviation, temperature, flags) in rows {
-    for word in [deviation, temperature, flags] { bytes.put_le16(word) }
-  }
-
-  bytes
+  header()
+    + rows.flat_map(((deviation, temperature, flags)) => words(deviation, temperature, flags))
 }
 
-// A log with a record for each temperature and deviation, rounded to 16 bits.
-pub fn of_numbers(rows: [(F64, F64)]) -> List<u8> {
-  of_words(rows.map(((t, ppm)) => (F16.from_f64(ppm).bits(), F16.from_f64(t).bits(), u16(0))))
+// A log with a record for each temperature and deviation.
+pub fn of_numbers(rows: [(F64, F64)]) -> List<u8> { header() + records(rows) }
+
+// The same, for a crystal of 4,194,304 Hz.
+pub fn crystal(serial: u32, rows: [(F64, F64)]) -> List<u8> {
+  header(serial, 4_194_304) + records(rows)
+}
+
+fn records(rows: [(F64, F64)]) -> List<u8> { rows.flat_map(((t, ppm)) => record(t, ppm)) }
+
+fn words(deviation: u16, temperature: u16, flags: u16) -> List<u8> {
+  concat([deviation.le_bytes(), temperature.le_bytes(), flags.le_bytes()])
 }
