@@ -1,7 +1,10 @@
 // These tests run the real main on a simulated machine.
 import server/scenarios { CommandResult, run_command, start_command, write_file }
 import ./sample_logs { crystal }
-import ./sample_sweeps { at_cut, half_degree_sweep, sweep_with_dips }
+import ./sample_sweeps {
+  at_cut, coarse_grid, fine_grid, flat, half_degree_sweep, high_sweep, lost, low_sweep,
+  grid_near_50, sweep_with_dips,
+}
 
 const readme_sample: [u8] = embed "../samples/crystal-1042.fcl"
 
@@ -365,23 +368,10 @@ test "the sample in README.md" with scenarios {
 }
 
 test "a stray temperature outside the range is kept, and isn't fitted" with scenarios {
-  rows = [
-    (0.0, 2.5),
-    (8.0, 4.49609375),
-    (16.0, 5.49609375),
-    (24.0, 5.49609375),
-    (32.0, 5.0),
-    (800.0, 4.49609375),
-    (40.0, 4.0),
-    (48.0, 3.091796875),
-    (56.0, 2.5),
-    (64.0, 2.501953125),
-    (71.0, 3.248046875),
-    (80.0, 5.49609375),
-    (84.0, 7.23828125),
-    (1024.0, F64.nan()),
-  ]
-
+  rows = low_sweep([0, 8, 16, 24, 32])
+    + [(800.0, 4.49609375)]
+    + low_sweep([40, 48, 56, 64, 71, 80, 84])
+    + [(1024.0, F64.nan())]
   with_log(crystal(7, rows), () => {
     expect run_command("log --range -40:84") == CommandResult {
       stdout: """
@@ -477,32 +467,7 @@ test "a span that the range cuts is judged by the part inside" with scenarios {
 }
 
 test "a refit leaves a deep dip out of the curve" with scenarios {
-  rows = [
-    (0.0, 2.5),
-    (4.0, 3.654296875),
-    (8.0, 4.49609375),
-    (12.0, 5.1640625),
-    (16.0, 5.49609375),
-    (20.0, 5.49609375),
-    (24.0, 5.49609375),
-    (28.0, 5.265625),
-    (32.0, 5.0),
-    (35.0, 4.49609375),
-    (40.0, 4.0),
-    (43.0, 3.642578125),
-    (48.0, 3.091796875),
-    (49.0, 17.0),
-    (50.0, 40.90625),
-    (51.0, 12.0),
-    (56.0, 2.5),
-    (59.0, 2.5),
-    (64.0, 2.501953125),
-    (68.0, 2.748046875),
-    (71.0, 3.248046875),
-    (80.0, 5.49609375),
-    (84.0, 7.23828125),
-  ]
-
+  rows = low_sweep(fine_grid, [(49.0, 17.0), (50.0, 40.90625), (51.0, 12.0)])
   with_log(crystal(7, rows), () => {
     expect run_command("log -s --refit") == CommandResult {
       stdout: """
@@ -530,25 +495,9 @@ test "a refit leaves a deep dip out of the curve" with scenarios {
 
 test "a refit judges each sample by itself, and the sweep ends at the last one used"
     with scenarios {
-  rows = [
-    (0.0, 2.5),
-    (8.0, 4.49609375),
-    (16.0, 5.49609375),
-    (24.0, 5.49609375),
-    (24.0, 800.0),
-    (32.0, 5.0),
-    (40.0, 4.0),
-    (48.0, 3.091796875),
-    (49.0, 7.0),
-    (50.0, F64.nan()),
-    (51.0, 8.8125),
-    (56.0, 2.5),
-    (64.0, 2.501953125),
-    (71.0, 3.248046875),
-    (80.0, 5.49609375),
-    (84.0, 17.234375),
-  ]
-
+  good_and_glitch = [(24.0, 5.49609375), (24.0, 800.0)]
+  dip = [(49.0, 7.0), (50.0, F64.nan()), (51.0, 8.8125)]
+  rows = low_sweep(coarse_grid, good_and_glitch[..] + dip + [(84.0, 17.234375)])
   with_log(crystal(7, rows), () => {
     expect run_command("log --refit") == CommandResult {
       stdout: """
@@ -594,33 +543,8 @@ test "a refit judges each sample by itself, and the sweep ends at the last one u
 }
 
 test "a refit goes by the samples in range" with scenarios {
-  rows = [
-    (0.0, 2.5),
-    (4.0, 3.654296875),
-    (8.0, 4.49609375),
-    (12.0, 5.1640625),
-    (16.0, 5.49609375),
-    (20.0, 5.49609375),
-    (24.0, 5.49609375),
-    (28.0, 14.9921875),
-    (32.0, 24.90625),
-    (35.0, 16.59375),
-    (40.0, 4.0),
-    (43.0, 3.642578125),
-    (48.0, 3.091796875),
-    (49.0, 6.0),
-    (50.0, 3.0),
-    (51.0, 2.748046875),
-    (56.0, 2.5),
-    (59.0, 2.5),
-    (64.0, 2.501953125),
-    (68.0, 2.748046875),
-    (71.0, 3.248046875),
-    (80.0, 5.49609375),
-    (84.0, 7.23828125),
-    (6400.0, 4.0),
-  ]
-
+  too_wide = [(28.0, 14.9921875), (32.0, 24.90625), (35.0, 16.59375)]
+  rows = low_sweep(fine_grid[..] + [50, 51], too_wide[..] + [(49.0, 6.0), (6400.0, 4.0)])
   with_log(crystal(7, rows), () => {
     expect run_command("log -s --range 4:71.5 --refit") == CommandResult {
       stdout: """
@@ -649,21 +573,9 @@ test "a refit goes by the samples in range" with scenarios {
 }
 
 test "a refit uses a sample that's just the threshold from the curve" with scenarios {
-  rows = [
-    (0.0, 4.0),
-    (8.0, 4.0),
-    (16.0, 4.0),
-    (24.0, 4.0),
-    (32.0, 5.0),
-    (32.0, 3.0),
-    (40.0, 4.0),
-    (48.0, 12.0),
-    (56.0, 4.0),
-    (64.0, 4.0),
-    (71.0, 4.0),
-    (80.0, 4.0),
-  ]
-
+  rows = flat([0, 8, 16, 24], 4.0)
+    + [(32.0, 5.0), (32.0, 3.0), (40.0, 4.0), (48.0, 12.0)]
+    + flat([56, 64, 71, 80], 4.0)
   with_log(crystal(7, rows), () => {
     expect run_command("log --refit") == CommandResult {
       stdout: """
@@ -731,8 +643,7 @@ test "a refit gives up on scattered samples" with scenarios {
 }
 
 test "with no plain fit, a refit changes nothing" with scenarios {
-  rows = [(0.0, 2.5), (8.0, 4.49609375), (16.0, 5.49609375), (24.0, 5.49609375), (32.0, 5.0)]
-
+  rows = low_sweep([0, 8, 16, 24, 32])
   with_log(crystal(7, rows), () => {
     expect run_command("log --range 8:24 --refit") == CommandResult {
       exit_code: 1,
@@ -808,25 +719,9 @@ test "the sample in README.md, with both options" with scenarios {
 
 // A dip that's above the curve at 49 and 49.5 °C, and below it at 50.5 and 51 °C.
 fn s_shaped_dip() -> List<u8> {
-  crystal(7, [
-    (0.0, 7.3984375),
-    (8.0, 10.0),
-    (16.0, 10.5),
-    (24.0, 10.5078125),
-    (32.0, 10.0),
-    (40.0, 8.9921875),
-    (48.0, 8.09375),
-    (49.0, 10.4921875),
-    (49.5, 12.0),
-    (50.0, F64.nan()),
-    (50.5, 2.748046875),
-    (51.0, 6.0),
-    (56.0, 7.48828125),
-    (64.0, 7.49609375),
-    (71.0, 8.2578125),
-    (80.0, 10.6015625),
-    (87.0, 14.0),
-  ])
+  above = [(49.0, 10.4921875), (49.5, 12.0)]
+  below = [(50.5, 2.748046875), (51.0, 6.0)]
+  crystal(7, high_sweep(coarse_grid[..] + [87], above + lost([50]) + below))
 }
 
 test "an S-shaped dip is joined if its pieces are near enough" with scenarios {
@@ -897,37 +792,14 @@ test "an S-shaped dip is joined if its pieces are near enough" with scenarios {
   })
 }
 
-test "a ragged dip is joined as far as the width limit allows" with scenarios {
-  rows = [
-    (0.0, 7.3984375),
-    (4.0, 8.65625),
-    (8.0, 10.0),
-    (12.0, 10.1640625),
-    (16.0, 10.5),
-    (20.0, 10.6015625),
-    (24.0, 10.5078125),
-    (28.0, 10.265625),
-    (32.0, 10.0),
-    (35.0, 10.0),
-    (40.0, 8.9921875),
-    (43.0, 8.640625),
-    (48.0, 8.09375),
-    (51.0, 8.0),
-    (56.0, 7.48828125),
-    (59.0, 7.40625),
-    (64.0, 7.49609375),
-    (65.0, 10.0),
-    (66.0, 10.640625),
-    (67.0, 3.728515625),
-    (68.0, 6.0),
-    (69.0, 12.9609375),
-    (70.0, 10.9921875),
-    (71.0, 10.2578125),
-    (80.0, 10.6015625),
-    (83.0, 12.0),
-    (87.0, 14.0),
-  ]
+// These leave room for a dip from 65 to 71 °C.
+const grid_to_87 = [0, 4, 8, 12, 16, 20, 24, 28, 32, 35, 40, 43, 48, 51, 56, 59, 64, 71, 80, 83, 87]
 
+test "a ragged dip is joined as far as the width limit allows" with scenarios {
+  above = [(65.0, 10.0), (66.0, 10.640625)]
+  below = [(67.0, 3.728515625), (68.0, 6.0)]
+  above_again = [(69.0, 12.9609375), (70.0, 10.9921875), (71.0, 10.2578125)]
+  rows = high_sweep(grid_to_87, above[..] + below + above_again)
   with_log(crystal(7, rows), () => {
     expect run_command("log -s --refit --join 2") == CommandResult {
       stdout: """
@@ -977,22 +849,9 @@ test "a ragged dip is joined as far as the width limit allows" with scenarios {
 }
 
 test "a joined dip takes the colder of two peaks that tie" with scenarios {
-  rows = [
-    (80.0, 8.0),
-    (64.0, 8.0),
-    (56.0, 8.0),
-    (48.0, 8.0),
-    (43.0, 10.0),
-    (42.0, 12.0),
-    (41.0, 4.0),
-    (40.0, 8.0),
-    (32.0, 8.0),
-    (24.0, 8.0),
-    (16.0, 8.0),
-    (8.0, 8.0),
-    (0.0, 8.0),
-  ]
-
+  rows = flat([80, 64, 56, 48], 8.0)
+    + [(43.0, 10.0), (42.0, 12.0), (41.0, 4.0)]
+    + flat([40, 32, 24, 16, 8, 0], 8.0)
   with_log(crystal(7, rows), () => {
     expect run_command("log -s --refit --join 1") == CommandResult {
       stdout: """
@@ -1018,37 +877,9 @@ test "a joined dip takes the colder of two peaks that tie" with scenarios {
 }
 
 test "a span that's too wide is never joined" with scenarios {
-  rows = [
-    (0.0, 7.3984375),
-    (4.0, 8.65625),
-    (8.0, 10.0),
-    (12.0, 10.1640625),
-    (16.0, 10.5),
-    (20.0, 10.6015625),
-    (24.0, 10.5078125),
-    (28.0, 10.265625),
-    (32.0, 10.0),
-    (35.0, 10.0),
-    (40.0, 8.9921875),
-    (43.0, 8.640625),
-    (48.0, 8.09375),
-    (51.0, 8.0),
-    (56.0, 7.48828125),
-    (59.0, 7.40625),
-    (64.0, 7.49609375),
-    (65.0, 10.5625),
-    (66.0, 12.0),
-    (67.0, 10.7265625),
-    (68.0, 10.8359375),
-    (69.0, 3.0),
-    (70.0, 10.6015625),
-    (71.0, 8.2578125),
-    (80.0, 10.6015625),
-    (83.0, 12.0),
-    (87.0, 14.0),
-    (1024.0, 8.9921875),
-  ]
-
+  too_wide = [(65.0, 10.5625), (66.0, 12.0), (67.0, 10.7265625), (68.0, 10.8359375)]
+  pieces = [(69.0, 3.0), (70.0, 10.6015625)]
+  rows = high_sweep(grid_to_87, too_wide[..] + pieces + [(1024.0, 8.9921875)])
   with_log(crystal(7, rows), () => {
     expect run_command("log -w 2 -s --range 0:90 --refit --join 3") == CommandResult {
       stdout: """
@@ -1077,44 +908,8 @@ test "a span that's too wide is never joined" with scenarios {
 }
 
 test "dips are numbered after joining" with scenarios {
-  rows = [
-    (0.0, 7.3984375),
-    (2.0, 8.0703125),
-    (4.0, 8.65625),
-    (6.0, 8.9921875),
-    (8.0, 10.0),
-    (10.0, 10.0),
-    (12.0, 10.1640625),
-    (14.0, 10.359375),
-    (16.0, 10.5),
-    (17.0, 8.046875),
-    (20.0, 10.6015625),
-    (21.0, 10.59375),
-    (24.0, 10.5078125),
-    (25.0, 10.4609375),
-    (28.0, 10.265625),
-    (32.0, 10.0),
-    (33.0, 10.0),
-    (35.0, 10.0),
-    (40.0, 8.9921875),
-    (41.0, 12.0),
-    (42.0, 5.26171875),
-    (43.0, 8.640625),
-    (48.0, 8.09375),
-    (49.0, 8.0),
-    (51.0, 8.0),
-    (56.0, 7.48828125),
-    (58.0, 7.421875),
-    (59.0, 7.40625),
-    (64.0, 7.49609375),
-    (67.0, 7.49609375),
-    (71.0, 8.2578125),
-    (80.0, 10.6015625),
-    (83.0, 12.0),
-    (85.0, 12.7109375),
-    (87.0, 14.0),
-  ]
-
+  grid = grid_to_87[..] + [2, 6, 10, 14, 21, 25, 33, 49, 58, 67, 85]
+  rows = high_sweep(grid, [(17.0, 8.046875), (41.0, 12.0), (42.0, 5.26171875)])
   with_log(crystal(7, rows), () => {
     expect run_command("log --join 2.5") == CommandResult {
       stdout: """
@@ -1228,28 +1023,7 @@ test "a crystal that stops has a dropout, which isn't a dip" with scenarios {
 }
 
 test "a lone rejected record is no dropout" with scenarios {
-  rows = [
-    (0.0, 7.3984375),
-    (4.0, 8.65625),
-    (8.0, 10.0),
-    (12.0, F64.nan()),
-    (16.0, 10.5),
-    (20.0, 10.6015625),
-    (24.0, 10.5078125),
-    (28.0, 10.265625),
-    (32.0, 10.0),
-    (40.0, 8.9921875),
-    (48.0, 8.09375),
-    (49.0, F64.nan()),
-    (50.0, F64.nan()),
-    (51.0, F64.nan()),
-    (56.0, 7.48828125),
-    (64.0, 7.49609375),
-    (68.0, 8.0),
-    (80.0, 10.6015625),
-    (84.0, 12.2421875),
-  ]
-
+  rows = high_sweep(grid_near_50, lost([12, 49, 50, 51]))
   with_log(crystal(7, rows), () => {
     expect run_command("log -s") == CommandResult {
       stdout: """
@@ -1275,20 +1049,9 @@ test "a lone rejected record is no dropout" with scenarios {
 }
 
 test "a dropout at an end of the log has only one temperature" with scenarios {
-  rows = [
-    (F64.nan(), 7.3984375),
-    (4.0, 6e-8),
-    (8.0, 10.0),
-    (16.0, 10.5),
-    (24.0, 10.5078125),
-    (32.0, 10.0),
-    (48.0, 8.09375),
-    (64.0, 7.49609375),
-    (68.0, F64.infinity()),
-    (80.0, F64.nan()),
-    (6e-8, 12.2421875),
-  ]
-
+  rows = [(F64.nan(), 7.3984375), (4.0, 6e-8)]
+    + high_sweep([8, 16, 24, 32, 48, 64])
+    + [(68.0, F64.infinity()), (80.0, F64.nan()), (6e-8, 12.2421875)]
   with_log(crystal(7, rows), () => {
     expect run_command("log") == CommandResult {
       stdout: """
@@ -1347,28 +1110,7 @@ test "a dropout of the whole log has no temperatures, and precedes the tail" wit
 }
 
 test "dropouts are in the log's order, whatever the range" with scenarios {
-  rows = [
-    (84.0, 12.2421875),
-    (80.0, 10.6015625),
-    (68.0, 8.0),
-    (64.0, 7.49609375),
-    (56.0, 7.48828125),
-    (51.0, F64.nan()),
-    (50.0, F64.nan()),
-    (49.0, 3.0),
-    (48.0, 8.09375),
-    (40.0, 8.9921875),
-    (32.0, 10.0),
-    (28.0, 10.265625),
-    (24.0, 10.5078125),
-    (20.0, 10.6015625),
-    (16.0, 10.5),
-    (12.0, 10.1640625),
-    (8.0, F64.nan()),
-    (4.0, F64.nan()),
-    (0.0, 7.3984375),
-  ]
-
+  rows = high_sweep(grid_near_50, lost([4, 8, 50, 51]) + [(49.0, 3.0)]).reversed()
   with_log(crystal(7, rows), () => {
     expect run_command("log -s --range 16:84 --refit") == CommandResult {
       stdout: """
@@ -1467,30 +1209,8 @@ test "one crystal's clean log doesn't hide another's" with scenarios {
 }
 
 test "a second header is still decoded as records" with scenarios {
-  clean = [
-    (0.0, 7.3984375),
-    (4.0, 8.65625),
-    (8.0, 10.0),
-    (12.0, 10.1640625),
-    (16.0, 10.5),
-    (20.0, 10.6015625),
-    (24.0, 10.5078125),
-    (28.0, 10.265625),
-    (32.0, 10.0),
-    (40.0, 8.9921875),
-    (48.0, 8.09375),
-    (49.0, 8.0),
-    (50.0, 8.0),
-    (51.0, 8.0),
-    (56.0, 7.48828125),
-    (64.0, 7.49609375),
-    (68.0, 8.0),
-    (80.0, 10.6015625),
-    (84.0, 12.2421875),
-  ]
-
-  dipped = clean.map(((t, ppm)) => (t, if 49.0 <= t <= 50.0 { 3.0 } else { ppm }))
-
+  clean = high_sweep(grid_near_50)
+  dipped = high_sweep(grid_near_50, [(49.0, 3.0), (50.0, 3.0)])
   with_log(crystal(7, clean) + crystal(8, dipped), () => {
     expect run_command("log -s") == CommandResult {
       exit_code: 1,
@@ -1520,19 +1240,9 @@ test "a second header is still decoded as records" with scenarios {
 }
 
 test "only the first second header is named, between the dropouts and the tail" with scenarios {
-  clean = [
-    (0.0, 7.3984375),
-    (8.0, 10.0),
-    (16.0, 10.5),
-    (24.0, 10.5078125),
-    (32.0, 10.0),
-    (48.0, 8.09375),
-    (64.0, 7.49609375),
-    (80.0, 10.6015625),
-  ]
-
-  stopped = clean.map(((t, ppm)) => (t, if 24.0 <= t <= 32.0 { F64.nan() } else { ppm }))
-
+  grid = [0, 8, 16, 24, 32, 48, 64, 80]
+  clean = high_sweep(grid)
+  stopped = high_sweep(grid, lost([24, 32]))
   with_log(crystal(7, clean) + crystal(9, stopped) + crystal(11, []) + [0], () => {
     expect run_command("log -s --range 4:84") == CommandResult {
       exit_code: 1,
@@ -1563,29 +1273,8 @@ test "only the first second header is named, between the dropouts and the tail" 
 }
 
 test "a record that only spells FCL1 is no header" with scenarios {
-  // The first of these is the one.
-  rows = [
-    (0.16552734375, 3.63671875),
-    (4.0, 8.65625),
-    (8.0, 10.0),
-    (12.0, 10.1640625),
-    (16.0, 10.5),
-    (20.0, 10.6015625),
-    (24.0, 10.5078125),
-    (28.0, 10.265625),
-    (32.0, 10.0),
-    (40.0, 8.9921875),
-    (48.0, 8.09375),
-    (49.0, 8.0),
-    (50.0, 8.0),
-    (51.0, 8.0),
-    (56.0, 7.48828125),
-    (64.0, 7.49609375),
-    (68.0, 8.0),
-    (80.0, 10.6015625),
-    (84.0, 12.2421875),
-  ]
-
+  spells_fcl1 = (0.16552734375, 3.63671875)
+  rows = [spells_fcl1] + high_sweep(grid_near_50[1..])
   with_log(crystal(7, rows), () => {
     expect run_command("log -s --refit") == CommandResult {
       stdout: """
