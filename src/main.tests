@@ -1,345 +1,25 @@
-// These tests run the real main on a simulated machine.
-import server/scenarios { CommandResult, run_command, start_command, write_file }
+// What the tests in command_tests/ share. They run the real main on a simulated machine.
+import server/scenarios { CommandResult, run_command, write_file }
 import ./sample_logs { crystal }
 import ./sample_sweeps {
-  at_cut, coarse_grid, fine_grid, flat, half_degree_sweep, high_sweep, lost, low_sweep,
-  grid_near_50, sweep_with_dips,
+  at_cut, coarse_grid, fine_grid, flat, grid_near_50, half_degree_sweep, high_sweep, lost,
+  low_sweep, sweep_with_dips, around_line,
 }
 
 const readme_sample: [u8] = embed "../samples/crystal-1042.fcl"
 
 // Runs a test's commands on a machine where the file "log" has these bytes.
-fn with_log(bytes: [u8], scene: fn()) {
+pub fn with_log(bytes: [u8], scene: fn()) {
   scenarios.run(main, autostart: false, () => {
     write_file("log", bytes)
     scene()
   })
 }
 
-test "each record is listed with its offset, and the tail isn't" with scenarios {
-  bytes = sample_logs.of_words([
-    (0x2e66, 0xd100, 0x0001),
-    (0x7e00, 0x4e40, 0xbeef),
-    (0xfc00, 0x0001, 0x0000),
-    (0x8401, 0x8000, 0xffff),
-  ])
-
-  with_log(bytes + [0x00, 0x3c, 0x00, 0x3c, 0x00], () => {
-    result = run_command("log")
-    expect result.exit_code == 1 and result.stderr == "fclog: the log has a truncated tail\n"
-    expect result.stdout == """
-      crystal 1042, nominal 10000000 Hz
-      4 records: 2 kept, 2 rejected
-      dropout: 2 rejected records from offset 18, after -40 C, before -0 C
-      truncated tail: 5 bytes at offset 36, not decoded
-      no fit: a cubic needs kept samples at four or more temperatures
-
-        offset  temperature_C        deviation_ppm        flags residual_ppm  status
-            12     -40                    0.0999755859375 0001             -  kept
-            18      25               nan:7e00             beef             -  rejected
-            24  subnormal:0001       infinite:fc00        0000             -  rejected
-            30      -0                   -0.000061094760894775390625 ffff             -  kept
-
-      """
-  })
-}
-
-test "a log with no records has no fit" with scenarios {
-  with_log(sample_logs.header(), () => {
-    expect run_command("log --summary") == CommandResult {
-      exit_code: 1,
-      stdout: """
-        crystal 1042, nominal 10000000 Hz
-        0 records: 0 kept, 0 rejected
-        no fit: a cubic needs kept samples at four or more temperatures
-
-        """,
-      stderr: "fclog: there are too few kept samples to fit a curve\n",
-    }
-
-    expect run_command("log").stdout.ends_with("temperatures\n\n{listing.heading}")
-  })
-}
-
-test "a fit, worked by hand" with scenarios {
-  // The curve is 1 - 12 x + x^3. The two samples at 25 °C are on either side of it.
-  bytes =
-    sample_logs.of_numbers([(22.0, 10.0), (23.0, 17.0), (25.0, 1.75), (25.0, 0.25), (26.0, -10.0)])
-  with_log(bytes, () => {
-    expect run_command("log") == CommandResult {
-      stdout: """
-        crystal 1042, nominal 10000000 Hz
-        5 records: 5 kept, 0 rejected
-
-        fit from 22 to 26 C: ppm = a0 + a1 x + a2 x^2 + a3 x^3, with x = T - 25
-          a0 =  1.000000000e+00
-          a1 = -1.200000000e+01
-          a2 =  0.000000000e+00
-          a3 =  1.000000000e+00
-        turnover at 23.00 C: maximum of 17.0000 ppm
-        turnover at 27.00 C: minimum of -15.0000 ppm, outside the sweep
-        residuals: rms 0.4743 ppm, largest 0.7500 ppm at offset 24
-
-        0 activity dips (past 1 ppm, at most 5 C wide)
-        samples past the threshold: 0 in dips, 0 elsewhere
-
-          offset  temperature_C        deviation_ppm        flags residual_ppm  status
-              12      22                   10               0000        0.0000  kept
-              18      23                   17               0000        0.0000  kept
-              24      25                    1.75            0000        0.7500  kept
-              30      25                    0.25            0000       -0.7500  kept
-              36      26                  -10               0000        0.0000  kept
-
-        """,
-    }
-  })
-}
-
 // The offset and the status of each record that isn't simply kept.
-fn marked(report: Str) -> List<Text> {
+pub fn marked(report: Str) -> List<Text> {
   rows = (report.cut_text("status\n").1 else panic("the report lists its records")).lines()
   rows.filter(row => not row.ends_with("kept")).map(row => "{row[..8].trim()} {row[72..]}")
-}
-
-test "dips are flagged, and their samples are marked" with scenarios {
-  with_log(sample_logs.of_numbers(sweep_with_dips()), () => {
-    result = run_command("log")
-    expect result.exit_code == 0
-    expect result.stdout.contains("\n2 activity dips (past 1 ppm, at most 5 C wide)\n")
-    expect result.stdout.contains("  dip 1: -10 to -10 C, 1 sample, peak 2.")
-    expect result.stdout.contains("  dip 2: 50 to 52 C, 3 samples, peak -3.")
-    expect result.stdout.contains("samples past the threshold: 4 in dips, 0 elsewhere\n")
-    expect marked(result.stdout)
-      == ["192 kept dip 1", "552 kept dip 2", "558 rejected", "564 kept dip 2", "570 kept dip 2"]
-  })
-}
-
-test "a dip that's deep enough to pull the curve off its neighbors is still flagged"
-    with scenarios {
-  depth = each(20.0, 100.0, -5000.0)
-  rows = List.filled_by(126, i => (F64(i - 40), if i - 40 is 50..=52 { -depth } else { 0.0 }))
-  with_log(sample_logs.of_numbers(rows), () => {
-    lines = run_command("log --summary").stdout.lines().map(line => "{line}")
-    expect lines.any(
-      line => line.starts_with("  dip ") and line.contains(": 50 to 52 C, 3 samples")
-    )
-  })
-}
-
-test "a sample that's just the threshold from a bent curve isn't marked" with scenarios {
-  // The exact residuals are 0.25, -1, 1.5, -1 and 0.25 ppm.
-  rows = [(-34.0, 19.25), (-33.0, 9.0), (-32.0, 4.5), (-31.0, 3.0), (-30.0, 19.25)]
-  with_log(sample_logs.of_numbers(rows), () => {
-    report = run_command("log").stdout
-    expect report.contains("  dip 1: -32 to -32 C, 1 sample, peak 1.5000 ppm at offset 24\n")
-    expect report.contains("samples past the threshold: 1 in dips, 0 elsewhere\n")
-    expect marked(report) == ["24 kept dip 1"]
-  })
-}
-
-test "a tie between the two sides goes to the first sample, whatever the curve" with scenarios {
-  // The curve goes through the middle of each pair, so the residuals are 2, -2, 2, -2 and so on.
-  middles = [(20.0, 1.75), (22.0, 9.25), (24.0, 5.0), (26.0, 10.0)]
-  rows = middles.flat_map(((t, ppm)) => [(t, ppm + 2.0), (t, ppm - 2.0)])
-  with_log(sample_logs.of_numbers(rows), () => {
-    expect run_command("log --summary").stdout.ends_with("""
-      residuals: rms 2.0000 ppm, largest 2.0000 ppm at offset 12
-
-      0 activity dips (past 1 ppm, at most 5 C wide)
-        too wide for a dip: 20 to 26 C, 8 samples, peak 2.0000 ppm at offset 12
-      samples past the threshold: 0 in dips, 8 elsewhere
-
-      """)
-  })
-}
-
-test "a residual of just a decimal threshold isn't past it" with scenarios {
-  // At each temperature, nine samples are 0.3 ppm under the curve and one is 2.7 ppm over it. No
-  // float is either of those numbers.
-  rows = [(-40.0, -11.0), (3.0, 5.0), (50.0, -5.0), (85.0, 4.0)].flat_map(
-    ((t, ppm)) => List.filled(9, (t, ppm)) + [(t, ppm + 3.0)]
-  )
-  with_log(sample_logs.of_numbers(rows), () => {
-    expect run_command("log -s -t 2.7").stdout.ends_with(": 0 in dips, 0 elsewhere\n")
-    expect run_command("log -s -t 0.3").stdout.ends_with(": 0 in dips, 4 elsewhere\n")
-    expect run_command("log -s -t 0.299999999999999").stdout
-      .ends_with(": 0 in dips, 40 elsewhere\n")
-  })
-}
-
-test "the options set how large and how narrow a dip is" with scenarios {
-  with_log(sample_logs.of_numbers(sweep_with_dips()), () => {
-    report = run_command("log --threshold 3.2 --max-width 1.5").stdout
-    expect report.contains("\n0 activity dips (past 3.2 ppm, at most 1.5 C wide)\n")
-    expect report.contains("  too wide for a dip: 50 to 52 C, 3 samples, peak -3.")
-    expect report.contains("samples past the threshold: 0 in dips, 3 elsewhere\n")
-    expect marked(report) == ["552 kept over", "558 rejected", "564 kept over", "570 kept over"]
-
-    for option in ["-t 0", "-t -1", "-t nan", "-t inf", "-w -1", "-w nan"] {
-      refused = run_command("log {option}")
-      expect refused.exit_code == 2 and refused.stdout == ""
-    }
-  })
-}
-
-// Each temperature has one sample that's this far from 2 T, and two that are half as far the other
-// way. The curve is then 2 T.
-fn around_line(distances: [(F64, F64)]) -> List<u8> {
-  sample_logs.of_numbers(distances.flat_map(((t, ppm)) => [
-    (t, 2.0 * t + ppm),
-    (t, 2.0 * t - ppm / 2.0),
-    (t, 2.0 * t - ppm / 2.0),
-  ]))
-}
-
-test "each kind of span and of marked sample, worked by hand" with scenarios {
-  // From cold to hot: a wide span, a dip on the other side, a temperature with only one sample past
-  // the threshold, a dip of just the greatest width, and another wide span.
-  bytes = around_line([
-    (0.0, 3.0),
-    (6.0, 4.0),
-    (7.0, -5.0),
-    (8.0, 1.5),
-    (9.0, -3.0),
-    (14.0, -6.0),
-    (15.0, 7.0),
-    (30.0, 3.0),
-  ])
-
-  with_log(bytes, () => {
-    report = run_command("log").stdout
-    expect report.contains("""
-      no turnover
-      residuals: rms 3.1150 ppm, largest 7.0000 ppm at offset 120
-
-      2 activity dips (past 1 ppm, at most 5 C wide)
-        dip 1: 7 to 7 C, 3 samples, peak -5.0000 ppm at offset 48
-        dip 2: 9 to 14 C, 6 samples, peak -6.0000 ppm at offset 102
-        too wide for a dip: 0 to 6 C, 6 samples, peak 4.0000 ppm at offset 30
-        too wide for a dip: 15 to 30 C, 6 samples, peak 7.0000 ppm at offset 120
-      samples past the threshold: 9 in dips, 13 elsewhere
-
-      """)
-
-    expect marked(report).map(row => "{row.cut(' ').1 else ""}")
-      == List<Text>.filled(6, "kept over")
-        + List<Text>.filled(3, "kept dip 1")
-        + ["kept over"]
-        + List<Text>.filled(6, "kept dip 2")
-        + List<Text>.filled(6, "kept over")
-
-    expect run_command("log --summary --max-width 0").stdout
-      .contains("\n1 activity dip (past 1 ppm, at most 0 C wide)\n  dip 1: 7 to 7 C,")
-  })
-}
-
-test "a turnover below the sweep is marked, and one that rounds to 0 has no sign" with scenarios {
-  // The curve is 256 T^2 + T, whose minimum is -1/1024 ppm at -1/512 °C. These samples of it
-  // are exact in 16 bits.
-  rows = [0.25, 0.5, 1.0, 2.0].map(t => (t, 256.0 * t * t + t))
-  with_log(sample_logs.of_numbers(rows), () => {
-    expect run_command("log").stdout
-      .contains("\nturnover at 0.00 C: minimum of -0.0010 ppm, outside the sweep\n")
-  })
-}
-
-test "a turnover at the very end of the sweep is inside it" with scenarios {
-  // The curve is 2 + (T + 3)^2 / 200.
-  rows = [(-23.0, 4.0), (-18.0, 3.125), (-13.0, 2.5), (-8.0, 2.125), (-3.0, 2.0)]
-  with_log(sample_logs.of_numbers(rows), () => {
-    expect run_command("log").stdout.contains("\nturnover at -3.00 C: minimum of 2.0000 ppm\n")
-  })
-}
-
-test "a stray sample beside crowded ones doesn't cost the curve its cubic term" with scenarios {
-  // The two hottest are 1.2e-7 °C apart. The answers were worked out in exact fractions.
-  rows = [(-65_408.0, -65_280.0), (-25.0, 0.0), (-6.12e-5, 6.104e-5), (-6.11e-5, 6.115e-5)]
-  with_log(sample_logs.of_numbers(rows), () => {
-    expect run_command("log").stdout.contains("""
-      with x = T - 25
-        a0 =  5.001936282e+01
-        a1 =  3.001916713e+00
-        a2 =  4.006117811e-02
-        a3 =  6.117793643e-07
-      turnover at -43592.87 C: maximum of 25318467.1715 ppm
-      turnover at -12.50 C: minimum of -6.2487 ppm
-
-      """)
-  })
-}
-
-test "a tail changes nothing in a report but its own line, and the exit code" with scenarios {
-  // Five bytes of this record hold both of its floats, which would be a dip.
-  tail = sample_logs.record(20.0, 99.0)[..each(1..=5)]
-  whole = sample_logs.of_numbers(sweep_with_dips())
-  with_log(whole, () => {
-    write_file("cut", whole + tail)
-    line = "truncated tail: {tail.size.with_noun("byte", "bytes")} at offset 774, not decoded\n"
-    expect run_command("cut") == CommandResult {
-      exit_code: 1,
-      stdout: run_command("log").stdout.replace(" 1 rejected\n", " 1 rejected\n{line}"),
-      stderr: "fclog: the log has a truncated tail\n",
-    }
-  })
-}
-
-const not_a_log = "fclog: not a counter log: it doesn't start with FCL1\n"
-
-test "what can't be read as a log is refused with 2" with scenarios {
-  with_log("FCL1", () => {
-    expect run_command("log") == CommandResult {
-      exit_code: 2,
-      stderr: "fclog: the log ends before the end of its 12-byte header\n",
-    }
-
-    expect run_command("-", input: "temperature,ppm\n-40,-10.9\n")
-      == CommandResult { exit_code: 2, stderr: not_a_log }
-
-    expect run_command("x")
-      == CommandResult { exit_code: 2, stderr: "fclog: \"x\": no such file or folder\n" }
-  })
-}
-
-test "a stream of zero bytes is refused before it ends" with scenarios {
-  with_log([], () => {
-    process = start_command("-")
-    process.type_bytes(List.filled(100_000, u8(0)))
-    expect process.wait_for_exit(1m) == 2
-    expect process.stdout() == "" and process.stderr() == not_a_log
-  })
-}
-
-type MagicBytes = Int where 0 <= it <= 4
-
-test "a stream is refused at its first wrong byte, and otherwise read to its end" (
-  right: MagicBytes,
-  rest: List<u8>,
-) with scenarios {
-  bytes = concat(["FCL1"[..right], rest.first_items(20)])
-  with_log(bytes, () => {
-    process = start_command("-")
-    for at, byte in bytes {
-      expect process.wait_for_exit(1s) is none
-      process.type_bytes([byte])
-      if at < 4 and byte != "FCL1"[at] {
-        expect process.wait_for_exit(1s) == 2 and process.stderr() == not_a_log
-        return
-      }
-    }
-
-    process.close_input()
-    whole = run_command("log")
-    expect process.wait_for_exit(1m) == whole.exit_code
-    expect process.stdout() == whole.stdout and process.stderr() == whole.stderr
-  })
-}
-
-test "a reader that goes away ends the tool with 141" with scenarios {
-  with_log(sample_logs.header(), () => {
-    process = start_command("log")
-    process.close_output()
-    expect process.wait_for_exit(1m) == 141
-  })
 }
 
 test "the sample in README.md" with scenarios {
@@ -454,8 +134,8 @@ test "the range's line follows the tail's, and its rows are marked with no fit" 
 }
 
 test "a span that the range cuts is judged by the part inside" with scenarios {
-  bytes = around_line([(0.0, 0.0), (1.0, 0.0), (2.0, 0.0), (3.0, 3.0), (8.0, 4.0), (9.0, 5.0)])
-  with_log(bytes, () => {
+  rows = around_line([(0.0, 0.0), (1.0, 0.0), (2.0, 0.0), (3.0, 3.0), (8.0, 4.0), (9.0, 5.0)])
+  with_log(sample_logs.of_numbers(rows), () => {
     expect run_command("log -s").stdout.contains("  too wide for a dip: 3 to 9 C, 9 samples")
     expect run_command("log -s --range 0:8").stdout.ends_with("""
       1 activity dip (past 1 ppm, at most 5 C wide)
@@ -975,7 +655,8 @@ test "dips are numbered after joining" with scenarios {
 test "a sample within the threshold keeps two dips apart, however near they are" with scenarios {
   // At 2 °C, either all three samples are on the curve, or just one is past the threshold.
   (middle, elsewhere) = each((0.0, 0), (1.5, 1))
-  with_log(around_line([(1.0, 4.0), (2.0, middle), (3.0, -6.0), (4.0, 3.0)]), () => {
+  rows = around_line([(1.0, 4.0), (2.0, middle), (3.0, -6.0), (4.0, 3.0)])
+  with_log(sample_logs.of_numbers(rows), () => {
     expect run_command("log -s --join 5").stdout.ends_with("""
       2 activity dips (past 1 ppm, at most 5 C wide, joined within 5 C)
         dip 1: 1 to 1 C, 3 samples, peak 4.0000 ppm at offset 12

@@ -21,6 +21,16 @@ pub fn sweep_with_dips() -> List<(F64, F64)> {
   rows
 }
 
+// Each temperature has one sample that's this far from 2 T, and two that are half as far the other
+// way. The curve is then 2 T.
+pub fn around_line(distances: [(F64, F64)]) -> List<(F64, F64)> {
+  distances.flat_map(((t, ppm)) => [
+    (t, 2.0 * t + ppm),
+    (t, 2.0 * t - ppm / 2.0),
+    (t, 2.0 * t - ppm / 2.0),
+  ])
+}
+
 // The reading at each whole degree that a test uses, for a good crystal that's about 5 ppm fast at
 // room temperature. It turns over near 20 and 60 °C.
 const low_readings = Map.of_pairs([
