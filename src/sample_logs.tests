@@ -24,7 +24,7 @@ pub fn crystal(serial: u32, rows: [(F64, F64)]) -> List<u8> {
   header(serial, 4_194_304) + records(rows)
 }
 
-fn records(rows: [(F64, F64)]) -> List<u8> { rows.flat_map(((t, ppm)) => record(t, ppm)) }
+pub fn records(rows: [(F64, F64)]) -> List<u8> { rows.flat_map(((t, ppm)) => record(t, ppm)) }
 
 fn words(deviation: u16, temperature: u16, flags: u16) -> List<u8> {
   concat([deviation.le_bytes(), temperature.le_bytes(), flags.le_bytes()])

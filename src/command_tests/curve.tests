@@ -1,7 +1,8 @@
 // The plain fit, and its turnovers.
 import server/scenarios { CommandResult, run_command }
 import ../main { with_log }
-import ../sample_logs
+import ../sample_logs { crystal }
+import ../sample_sweeps { fine_grid, high_sweep }
 
 test "a fit, worked by hand" with scenarios {
   // The curve is 1 - 12 x + x^3. The two samples at 25 °C are on either side of it.
@@ -44,6 +45,30 @@ test "a turnover below the sweep is marked, and one that rounds to 0 has no sign
   with_log(sample_logs.of_numbers(rows), () => {
     expect run_command("log").stdout
       .contains("\nturnover at 0.00 C: minimum of -0.0010 ppm, outside the sweep\n")
+  })
+}
+
+test "a turnover above the sweep is marked" with scenarios {
+  with_log(crystal(7, high_sweep(fine_grid.filter(t => t <= 43))), () => {
+    expect run_command("log -s") == CommandResult {
+      stdout: """
+        crystal 7, nominal 4194304 Hz
+        12 records: 12 kept, 0 rejected
+
+        fit from 0 to 43 C: ppm = a0 + a1 x + a2 x^2 + a3 x^3, with x = T - 25
+          a0 =  1.055013818e+01
+          a1 = -5.157923766e-02
+          a2 = -4.572971641e-03
+          a3 =  9.623322898e-05
+        turnover at 20.11 C: maximum of 10.6818 ppm
+        turnover at 61.57 C: minimum of 7.2547 ppm, outside the sweep
+        residuals: rms 0.1571 ppm, largest 0.3674 ppm at offset 24
+
+        0 activity dips (past 1 ppm, at most 5 C wide)
+        samples past the threshold: 0 in dips, 0 elsewhere
+
+        """,
+    }
   })
 }
 

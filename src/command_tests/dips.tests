@@ -1,8 +1,8 @@
 // Finding dips, and the options for their threshold and width.
-import server/scenarios { run_command }
+import server/scenarios { CommandResult, run_command }
 import ../main { marked, with_log }
-import ../sample_logs
-import ../sample_sweeps { around_line, sweep_with_dips }
+import ../sample_logs { crystal }
+import ../sample_sweeps { around_line, coarse_grid, fine_grid, high_sweep, sweep_with_dips }
 
 test "dips are flagged, and their samples are marked" with scenarios {
   with_log(sample_logs.of_numbers(sweep_with_dips()), () => {
@@ -122,6 +122,77 @@ test "the options set how large and how narrow a dip is" with scenarios {
     for option in ["-t 0", "-t -1", "-t nan", "-t inf", "-w -1", "-w nan"] {
       refused = run_command("log {option}")
       expect refused.exit_code == 2 and refused.stdout == ""
+    }
+  })
+}
+
+test "a small dip is flagged with a low threshold, in a log on standard input" with scenarios {
+  rows = high_sweep(coarse_grid, [(50.0, 8.796875)])
+  flags: [u16; 12] = [
+    0, 0x101, 0x202, 0x303, 0x404, 0x505, 0x606, 0x707, 0x808, 0x909, 0x7f7f, 0xb0b,
+  ]
+  var bytes = crystal(7, [])
+  for at, (t, ppm) in rows { bytes.append(sample_logs.record(t, ppm, flags[at])) }
+  with_log([], () => {
+    expect run_command("-t 0.5 -", input: bytes) == CommandResult {
+      stdout: """
+        crystal 7, nominal 4194304 Hz
+        12 records: 12 kept, 0 rejected
+
+        fit from 0 to 80 C: ppm = a0 + a1 x + a2 x^2 + a3 x^3, with x = T - 25
+          a0 =  1.058188975e+01
+          a1 = -4.992058040e-02
+          a2 = -4.443211301e-03
+          a3 =  9.702467383e-05
+        turnover at 20.15 C: maximum of 10.7084 ppm
+        turnover at 60.38 C: minimum of 7.5508 ppm
+        residuals: rms 0.2568 ppm, largest 0.7240 ppm at offset 54
+
+        1 activity dip (past 0.5 ppm, at most 5 C wide)
+          dip 1: 50 to 50 C, 1 sample, peak 0.7240 ppm at offset 54
+        samples past the threshold: 1 in dips, 0 elsewhere
+
+          offset  temperature_C        deviation_ppm        flags residual_ppm  status
+              12       0                    7.3984375       0000       -0.1384  kept
+              18       8                   10               0101        0.3302  kept
+              24      16                   10.5             0202       -0.1005  kept
+              30      24                   10.5078125       0303       -0.1195  kept
+              36      32                   10               0404       -0.0480  kept
+              42      40                    8.9921875       0505       -0.1686  kept
+              48      48                    8.09375         0606       -0.1700  kept
+              54      50                    8.796875        0707        0.7240  kept dip 1
+              60      56                    7.48828125      0808       -0.1666  kept
+              66      64                    7.49609375      0909       -0.1362  kept
+              72      71                    8.2578125       7f7f       -0.0699  kept
+              78      80                   10.6015625       0b0b        0.0635  kept
+
+        """,
+    }
+  })
+}
+
+test "a dip on only one pass of an up-and-down sweep isn't flagged" with scenarios {
+  grid = fine_grid[..] + [49, 50, 51]
+  up = high_sweep(grid, [(49.0, 4.0), (50.0, 4.0)])
+  with_log(crystal(7, up + high_sweep(grid).reversed()), () => {
+    expect run_command("log -s") == CommandResult {
+      stdout: """
+        crystal 7, nominal 4194304 Hz
+        46 records: 46 kept, 0 rejected
+
+        fit from 0 to 84 C: ppm = a0 + a1 x + a2 x^2 + a3 x^3, with x = T - 25
+          a0 =  1.044800649e+01
+          a1 = -6.560469579e-02
+          a2 = -4.660662409e-03
+          a3 =  1.077876688e-04
+        turnover at 19.15 C: maximum of 10.6507 ppm
+        turnover at 59.68 C: minimum of 7.0632 ppm
+        residuals: rms 0.8048 ppm, largest -3.6790 ppm at offset 90
+
+        0 activity dips (past 1 ppm, at most 5 C wide)
+        samples past the threshold: 0 in dips, 2 elsewhere
+
+        """,
     }
   })
 }

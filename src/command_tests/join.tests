@@ -2,7 +2,7 @@
 import server/scenarios { CommandResult, run_command }
 import ../main { with_log }
 import ../sample_logs { crystal }
-import ../sample_sweeps { around_line, coarse_grid, flat, high_sweep, lost }
+import ../sample_sweeps { around_line, coarse_grid, fine_grid, flat, high_sweep, lost }
 
 // These leave room for a dip from 65 to 71 °C.
 const grid_to_87 = [0, 4, 8, 12, 16, 20, 24, 28, 32, 35, 40, 43, 48, 51, 56, 59, 64, 71, 80, 83, 87]
@@ -220,6 +220,34 @@ test "a sample within the threshold keeps two dips apart, however near they are"
       samples past the threshold: 9 in dips, {elsewhere} elsewhere
 
       """)
+  })
+}
+
+test "an S-shaped dip that's sampled where it crosses the curve stays in two" with scenarios {
+  rows = high_sweep(fine_grid[..] + [50], [(49.0, 12.0), (51.0, 3.748046875)])
+  with_log(crystal(7, rows), () => {
+    expect run_command("log -s --refit --join 3") == CommandResult {
+      stdout: """
+        crystal 7, nominal 4194304 Hz
+        23 records: 23 kept, 0 rejected
+
+        fit from 0 to 84 C: ppm = a0 + a1 x + a2 x^2 + a3 x^3, with x = T - 25
+          a0 =  1.054245082e+01
+          a1 = -5.305280992e-02
+          a2 = -4.531556797e-03
+          a3 =  1.003601381e-04
+        turnover at 19.98 C: maximum of 10.6819 ppm
+        turnover at 60.12 C: minimum of 7.4373 ppm
+        residuals: rms 0.1248 ppm, largest 0.3583 ppm at offset 24
+        refit: 21 samples used, 2 left out
+
+        2 activity dips (past 1 ppm, at most 5 C wide, joined within 3 C)
+          dip 1: 49 to 49 C, 1 sample, peak 3.9536 ppm at offset 90
+          dip 2: 51 to 51 C, 1 sample, peak -4.1156 ppm at offset 102
+        samples past the threshold: 2 in dips, 0 elsewhere
+
+        """,
+    }
   })
 }
 

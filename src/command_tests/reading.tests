@@ -2,7 +2,7 @@
 import server/scenarios { CommandResult, run_command, start_command, write_file }
 import ../listing
 import ../main { with_log }
-import ../sample_logs
+import ../sample_logs { crystal }
 import ../sample_sweeps { sweep_with_dips }
 
 const not_a_log = "fclog: not a counter log: it doesn't start with FCL1\n"
@@ -38,19 +38,17 @@ test "each record is listed with its offset, and the tail isn't" with scenarios 
 }
 
 test "a log with no records has no fit" with scenarios {
-  with_log(sample_logs.header(), () => {
-    expect run_command("log --summary") == CommandResult {
-      exit_code: 1,
-      stdout: """
-        crystal 1042, nominal 10000000 Hz
-        0 records: 0 kept, 0 rejected
-        no fit: a cubic needs kept samples at four or more temperatures
+  summary = """
+    crystal 7, nominal 4194304 Hz
+    0 records: 0 kept, 0 rejected
+    no fit: a cubic needs kept samples at four or more temperatures
 
-        """,
-      stderr: "fclog: there are too few kept samples to fit a curve\n",
-    }
-
-    expect run_command("log").stdout.ends_with("temperatures\n\n{listing.heading}")
+    """
+  stderr = "fclog: there are too few kept samples to fit a curve\n"
+  with_log(crystal(7, []), () => {
+    expect run_command("log --summary") == CommandResult { exit_code: 1, stdout: summary, stderr }
+    expect run_command("log")
+      == CommandResult { exit_code: 1, stdout: "{summary}\n{listing.heading}", stderr }
   })
 }
 
@@ -70,7 +68,7 @@ test "a tail changes nothing in a report but its own line, and the exit code" wi
 }
 
 test "what can't be read as a log is refused with 2" with scenarios {
-  with_log("FCL1", () => {
+  with_log(crystal(7, [])[..each(4, 11)], () => {
     expect run_command("log") == CommandResult {
       exit_code: 2,
       stderr: "fclog: the log ends before the end of its 12-byte header\n",

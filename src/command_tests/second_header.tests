@@ -2,7 +2,7 @@
 import server/scenarios { CommandResult, run_command }
 import ../main { Degrees, OptionSet, option_sets, with_log }
 import ../sample_logs { crystal }
-import ../sample_sweeps { grid_near_50, half_degree_sweep, high_sweep, lost }
+import ../sample_sweeps { fine_grid, grid_near_50, half_degree_sweep, high_sweep, lost }
 
 const mixes_logs = "fclog: the log has a second header, so the report mixes logs\n"
 
@@ -90,6 +90,53 @@ test "only the first second header is named, between the dropouts and the tail" 
 
         """,
       stderr: mixes_logs + "fclog: the log has a truncated tail\n",
+    }
+  })
+}
+
+test "a second header and a missing fit each give their reason" with scenarios {
+  with_log(crystal(7, []) + crystal(8, []), () => {
+    expect run_command("log") == CommandResult {
+      exit_code: 1,
+      stdout: """
+        crystal 7, nominal 4194304 Hz
+        2 records: 2 kept, 0 rejected
+        second header: crystal 8 at offset 12, so this report mixes logs
+        no fit: a cubic needs kept samples at four or more temperatures
+
+          offset  temperature_C        deviation_ppm        flags residual_ppm  status
+              12       0.16552734375        3.63671875      0008             -  kept
+              18       0                    0               0040             -  kept
+
+        """,
+      stderr: mixes_logs + "fclog: there are too few kept samples to fit a curve\n",
+    }
+  })
+}
+
+test "a second log of another frequency isn't noticed" with scenarios {
+  rows = high_sweep(fine_grid[..] + [49, 50, 51])
+  other = sample_logs.header(8, 1_006_649_344) + sample_logs.records(rows)
+  with_log(crystal(7, rows) + other, () => {
+    expect run_command("log -s --range 4:84") == CommandResult {
+      stdout: """
+        crystal 7, nominal 4194304 Hz
+        48 records: 48 kept, 0 rejected
+        range 4 to 84 C: 4 kept samples outside
+
+        fit from 4 to 84 C: ppm = a0 + a1 x + a2 x^2 + a3 x^3, with x = T - 25
+          a0 =  1.053361179e+01
+          a1 = -5.366015110e-02
+          a2 = -4.446574811e-03
+          a3 =  9.904893675e-05
+        turnover at 19.85 C: maximum of 10.6785 ppm
+        turnover at 60.08 C: minimum of 7.4551 ppm
+        residuals: rms 0.1237 ppm, largest 0.3486 ppm at offset 66
+
+        0 activity dips (past 1 ppm, at most 5 C wide)
+        samples past the threshold: 0 in dips, 0 elsewhere
+
+        """,
     }
   })
 }
