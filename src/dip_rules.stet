@@ -27,7 +27,7 @@ spec fn residual_at(log: CounterLog, curve: Curve, i: Int) -> F64 {
 
 pub spec fn is_past(residual: F64, threshold: F64) -> Bool { residual.abs() > threshold }
 
-// Whether each kept sample at one temperature is past the threshold.
+// Whether each sample in range at one temperature is past the threshold.
 spec fn is_all_past(log: CounterLog, curve: Curve, threshold: F64, rank: Int) -> Bool {
   every i in 0..log.size() {
     if rank_at(log, i) == rank { is_past(residual_at(log, curve, i), threshold) }

@@ -19,7 +19,7 @@ pub data Limits {
   max_gap: F64? = none,  // In °C, between the pieces of one dip. If it's none, no dips are joined.
 }
 
-// The kept samples of some temperatures, all of which are past the threshold.
+// The samples in range at some temperatures, all of which are past the threshold.
 pub data Outliers {
   count: Size,
   peak_index: Size,  // The record that's farthest from the curve.
@@ -90,17 +90,17 @@ pub fn find(log: CounterLog, curve: Curve, limits: Limits) -> Findings {
   claim every span in result.dips { is_narrow(span, limits.max_width) }
   claim every span in result.too_wide { not is_narrow(span, limits.max_width) }
 
-  (levels, over_count) = measure(log, curve, limits.threshold)
-  spans = join(levels)
+  (levels, over_count) = levels_of(log, curve, limits.threshold)
+  spans = spans_of(levels)
   prove every span in spans { is_right(span, log, curve, limits) } by {
     made_is_right(span, levels, log, curve, limits)
   }
 
   prove every span in spans { is_one_sided(span, log, curve) } by {
-    joined_is_one_sided(span, levels, log, curve, limits.threshold)
+    same_side_is_one_sided(span, levels, log, curve, limits.threshold)
   }
 
-  proof joined_are_apart(spans, levels, log, curve, limits.threshold)
+  proof split_are_apart(spans, levels, log, curve, limits.threshold)
   var dips = spans.filter(span => span.width() <= limits.max_width)
   too_wide = spans.filter(span => not (span.width() <= limits.max_width))
   prove are_all_found(dips, too_wide, levels)
@@ -149,11 +149,11 @@ pub fn Findings.dip_of(self, sample: Record) -> Size? {
   if (try @dips.get(at)).coldest <= rank { at } else { none }
 }
 
-// What the kept samples at one temperature show. One that's within the threshold decides it.
+// What the samples in range at one temperature show. One that's within the threshold decides it.
 type Level = unsampled | within | over(Outliers)
 
 // Returns the level at each rank of temperature, and how many samples are past the threshold.
-fn measure(log: CounterLog, curve: Curve, threshold: F64) -> (List<Level>, Size) {
+fn levels_of(log: CounterLog, curve: Curve, threshold: F64) -> (List<Level>, Size) {
   claim result.0.size == floats.rank_count
   claim result.1 == count_past(log, curve, threshold, log.size())
   claim every rank, level in result.0 { is_counted(level, log, rank, log.size()) }
@@ -191,10 +191,10 @@ fn measure(log: CounterLog, curve: Curve, threshold: F64) -> (List<Level>, Size)
   (levels, over_count)
 }
 
-// Joins the temperatures that are over, wherever none that's within lies between them. A span also
-// ends where the residual changes sign: a deep dip pulls the curve away from its neighbors, and
-// would look too wide if they were joined to it.
-fn join(levels: [Level]) -> List<Span> {
+// Gathers the temperatures that are over into spans, wherever none that's within lies between them.
+// A span also ends where the residual changes sign: a deep dip pulls the curve away from its
+// neighbors, and would look too wide if they were in its span.
+fn spans_of(levels: [Level]) -> List<Span> {
   require levels.size == floats.rank_count
   proved require every level in levels {
     if level is :over(it) { not it.peak_residual.is_nan() }

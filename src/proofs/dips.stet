@@ -1,8 +1,8 @@
-// Why the spans are right. `measure` sums up the records as a level for each temperature, `join`
-// makes spans from the levels, and these lemmas put the two together.
+// Why the spans are right. `levels_of` sums up the records as a level for each temperature,
+// `spans_of` makes spans from the levels, and these lemmas put the two together.
 part of dips
 
-// Whether a level sums up the kept samples at one temperature, among the first `done` records.
+// Whether a level sums up the samples in range at one temperature, among the first `done` records.
 spec fn shows(
   level: Level,
   log: CounterLog,
@@ -46,13 +46,13 @@ spec fn total(levels: [Level], from: Int, to: Int) -> Int {
   total(levels, from, to - 1) + count_of(levels.get(to - 1) else :unsampled)
 }
 
-spec fn is_measured(levels: [Level], log: CounterLog, curve: Curve, threshold: F64) -> Bool {
+spec fn are_levels_of(levels: [Level], log: CounterLog, curve: Curve, threshold: F64) -> Bool {
   levels.size == floats.rank_count
     and every rank, level in levels { shows(level, log, curve, threshold, rank, log.size()) }
 }
 
 // Whether a span runs from one level that's over to another, with none between that's within.
-spec fn is_joined(span: Span, levels: [Level]) -> Bool {
+spec fn is_unbroken(span: Span, levels: [Level]) -> Bool {
   span.coldest <= span.hottest < levels.size
     and levels[span.coldest] is :over(_)
     and levels[span.hottest] is :over(_)
@@ -81,7 +81,7 @@ spec fn keeps_side(span: Span, levels: [Level]) -> Bool {
 }
 
 spec fn is_made_of(span: Span, levels: [Level]) -> Bool {
-  is_joined(span, levels)
+  is_unbroken(span, levels)
     and is_peak_of(span, levels)
     and span.outliers.count == total(levels, span.coldest, span.hottest + 1)
 }
@@ -149,14 +149,14 @@ pub proof fn record_at(log: CounterLog, curve: Curve, i: Int) {
   }
 }
 
-proof fn joined_is_sound(
+proof fn unbroken_is_sound(
   span: Span,
   levels: [Level],
   log: CounterLog,
   curve: Curve,
   threshold: F64,
 ) {
-  require is_measured(levels, log, curve, threshold), is_joined(span, levels)
+  require are_levels_of(levels, log, curve, threshold), is_unbroken(span, levels)
   claim is_sound(span, log, curve, threshold)
 
   prove every i in 0..log.size() {
@@ -166,15 +166,15 @@ proof fn joined_is_sound(
   }
 }
 
-proof fn joined_has_its_peak(
+proof fn unbroken_has_its_peak(
   span: Span,
   levels: [Level],
   log: CounterLog,
   curve: Curve,
   threshold: F64,
 ) {
-  require is_measured(levels, log, curve, threshold)
-  require is_joined(span, levels), is_peak_of(span, levels)
+  require are_levels_of(levels, log, curve, threshold)
+  require is_unbroken(span, levels), is_peak_of(span, levels)
   claim has_its_peak(span, log, curve)
 
   prove every i in 0..log.size() {
@@ -186,15 +186,15 @@ proof fn joined_has_its_peak(
   }
 }
 
-proof fn joined_is_one_sided(
+proof fn same_side_is_one_sided(
   span: Span,
   levels: [Level],
   log: CounterLog,
   curve: Curve,
   threshold: F64,
 ) {
-  require is_measured(levels, log, curve, threshold)
-  require is_joined(span, levels), keeps_side(span, levels)
+  require are_levels_of(levels, log, curve, threshold)
+  require is_unbroken(span, levels), keeps_side(span, levels)
   claim is_one_sided(span, log, curve)
 
   prove every i in 0..log.size() {
@@ -214,25 +214,25 @@ spec fn is_right(span: Span, log: CounterLog, curve: Curve, limits: Limits) -> B
 }
 
 proof fn made_is_right(span: Span, levels: [Level], log: CounterLog, curve: Curve, limits: Limits) {
-  require is_measured(levels, log, curve, limits.threshold), is_made_of(span, levels)
+  require are_levels_of(levels, log, curve, limits.threshold), is_made_of(span, levels)
   require every rank, level in levels { is_counted(level, log, rank, log.size()) }
   claim is_right(span, log, curve, limits)
 
-  joined_is_sound(span, levels, log, curve, limits.threshold)
+  unbroken_is_sound(span, levels, log, curve, limits.threshold)
   sound_in_degrees(span, log, curve, limits)
-  joined_has_its_peak(span, levels, log, curve, limits.threshold)
+  unbroken_has_its_peak(span, levels, log, curve, limits.threshold)
   levels_add_up(levels, log, span.coldest, span.hottest + 1)
 }
 
-proof fn joined_are_apart(
+proof fn split_are_apart(
   spans: [Span],
   levels: [Level],
   log: CounterLog,
   curve: Curve,
   threshold: F64,
 ) {
-  require is_measured(levels, log, curve, threshold), is_in_order(spans), are_split(spans, levels)
-  require every span in spans { is_joined(span, levels) and keeps_side(span, levels) }
+  require are_levels_of(levels, log, curve, threshold), is_in_order(spans), are_split(spans, levels)
+  require every span in spans { is_unbroken(span, levels) and keeps_side(span, levels) }
   claim are_apart(spans, spans, log, curve, threshold)
 
   prove every k, a in spans {
@@ -253,13 +253,13 @@ proof fn joined_are_apart(
 
 proof fn joining_keeps_all(dips: [Span], pieces: [Span], too_wide: [Span], levels: [Level]) {
   require are_all_found(pieces, too_wide, levels)
-  require every span in too_wide { is_joined(span, levels) }
+  require every span in too_wide { is_unbroken(span, levels) }
   require every piece in pieces {
     any dip in dips { is_part_of(piece, dip) }
   }
 
   require every dip in dips {
-    is_joined(dip, levels) and adds_no_level(dip, pieces, levels)
+    is_unbroken(dip, levels) and adds_no_level(dip, pieces, levels)
   }
 
   claim are_all_found(dips, too_wide, levels)
