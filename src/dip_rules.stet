@@ -3,6 +3,47 @@
 // own claims, and the curve.
 part of dips
 
+// Whether a span has a sample in range at both ends, covers only samples that are past the
+// threshold, and has their count and the one that's farthest from the curve as its peak.
+spec fn matches_its_samples(span: Span, log: CounterLog, curve: Curve, threshold: F64) -> Bool {
+  is_sound(span, log, curve, threshold)
+    and has_its_count(span, log)
+    and has_its_peak(span, log, curve)
+}
+
+// Whether each temperature whose samples in range are all past the threshold is in a span, and each
+// sample that's past it is counted, in a span or not.
+spec fn misses_nothing(found: Findings, log: CounterLog, curve: Curve, threshold: F64) -> Bool {
+  found.over_count == count_past(log, curve, threshold, log.size()) and every i in 0..log.size() {
+    if rank_at(log, i) >= 0 and is_all_past(log, curve, threshold, rank_at(log, i)) {
+      is_covered(found.dips, rank_at(log, i)) or is_covered(found.too_wide, rank_at(log, i))
+    }
+  }
+}
+
+// Whether a span is a dip exactly when it's narrow, and no part of a wide one is flagged as well.
+spec fn is_divided_by_width(found: Findings, max_width: F64) -> Bool {
+  (every dip in found.dips { is_narrow(dip, max_width) })
+    and (every span in found.too_wide { not is_narrow(span, max_width) })
+    and every dip in found.dips {
+      every span in found.too_wide { dip.hottest < span.coldest or span.hottest < dip.coldest }
+    }
+}
+
+// Whether each span stays on one side of the curve, and none stops short. So a wide one can't be
+// cut up into dips.
+spec fn are_whole(spans: [Span], log: CounterLog, curve: Curve, threshold: F64) -> Bool {
+  (every span in spans { is_one_sided(span, log, curve) })
+    and are_apart(spans, log, curve, threshold)
+}
+
+spec fn all_spans(found: Findings) -> [Span] { found.dips + found.too_wide }
+
+// With a gap to join within, a dip may have pieces on both sides of the curve.
+spec fn unjoined_spans(found: Findings, limits: Limits) -> [Span] {
+  if limits.max_gap is none { all_spans(found) } else { found.too_wide }
+}
+
 // The rank of record i's temperature, or -1 if there's no such sample in range.
 spec fn rank_at(log: CounterLog, i: Int) -> Int {
   opaque
@@ -169,15 +210,9 @@ spec fn is_parted(a: Span, b: Span, log: CounterLog, curve: Curve, threshold: F6
 }
 
 // Whether something parts each span from each hotter one that's on the same side of the curve.
-spec fn are_apart(
-  colder: [Span],
-  hotter: [Span],
-  log: CounterLog,
-  curve: Curve,
-  threshold: F64,
-) -> Bool {
-  every a in colder {
-    every b in hotter {
+spec fn are_apart(spans: [Span], log: CounterLog, curve: Curve, threshold: F64) -> Bool {
+  every a in spans {
+    every b in spans {
       if a.hottest < b.coldest and is_on_side(a, b.outliers.peak_residual) {
         is_parted(a, b, log, curve, threshold)
       }

@@ -46,49 +46,11 @@ pub fn find(log: CounterLog, curve: Curve, limits: Limits) -> Findings {
   // with the temperatures as numbers and not ranks.
   claim every dip in result.dips { covers_only_excess(dip, log, curve, limits.threshold) }
 
-  // Each span of either kind has a kept sample at both ends, and only samples past the threshold.
-  claim every span in result.dips { is_sound(span, log, curve, limits.threshold) }
-  claim every span in result.too_wide { is_sound(span, log, curve, limits.threshold) }
-
-  // Wherever there are samples in range and all are past it, the engineer is told.
-  claim every i in 0..log.size() {
-    if rank_at(log, i) >= 0 and is_all_past(log, curve, limits.threshold, rank_at(log, i)) {
-      is_covered(result.dips, rank_at(log, i)) or is_covered(result.too_wide, rank_at(log, i))
-    }
-  }
-
-  // A span's peak is its sample that's farthest from the curve.
-  claim every span in result.dips { has_its_peak(span, log, curve) }
-  claim every span in result.too_wide { has_its_peak(span, log, curve) }
-
-  // It stays on that side, unless it's joined from pieces.
-  claim if limits.max_gap is none {
-    every span in result.dips { is_one_sided(span, log, curve) }
-  }
-
-  claim every span in result.too_wide { is_one_sided(span, log, curve) }
-
-  // No span stops short, so a wide one can't be cut up into dips. A joined dip has no one side.
-  claim are_apart(result.too_wide, result.too_wide, log, curve, limits.threshold)
-  claim if limits.max_gap is none {
-    are_apart(result.dips, result.dips, log, curve, limits.threshold)
-      and are_apart(result.dips, result.too_wide, log, curve, limits.threshold)
-      and are_apart(result.too_wide, result.dips, log, curve, limits.threshold)
-  }
-
-  // Nor can a part of a wide span be flagged as well.
-  claim every dip in result.dips {
-    every span in result.too_wide { dip.hottest < span.coldest or span.hottest < dip.coldest }
-  }
-
-  // The counts are those of the samples in range.
-  claim every span in result.dips { has_its_count(span, log) }
-  claim every span in result.too_wide { has_its_count(span, log) }
-  claim result.over_count == count_past(log, curve, limits.threshold, log.size())
-
-  // A span is a dip exactly when it's narrow.
-  claim every span in result.dips { is_narrow(span, limits.max_width) }
-  claim every span in result.too_wide { not is_narrow(span, limits.max_width) }
+  // The other rules are spelled out at the top of dip_rules.stet.
+  claim every span in all_spans(result) { matches_its_samples(span, log, curve, limits.threshold) }
+  claim misses_nothing(result, log, curve, limits.threshold)
+  claim is_divided_by_width(result, limits.max_width)
+  claim are_whole(unjoined_spans(result, limits), log, curve, limits.threshold)
 
   (levels, over_count) = levels_of(log, curve, limits.threshold)
   spans = spans_of(levels)

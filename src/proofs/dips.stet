@@ -233,7 +233,7 @@ proof fn split_are_apart(
 ) {
   require are_levels_of(levels, log, curve, threshold), is_in_order(spans), are_split(spans, levels)
   require every span in spans { is_unbroken(span, levels) and keeps_side(span, levels) }
-  claim are_apart(spans, spans, log, curve, threshold)
+  claim are_apart(spans, log, curve, threshold)
 
   prove every k, a in spans {
     every m, b in spans {
