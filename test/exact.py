@@ -4,19 +4,18 @@
 A log here is a list of (temperature, deviation, repeats), all of which are kept.
 """
 import math
-import os
 import random
 import re
 import struct
-import subprocess
 from collections import Counter, namedtuple
 from decimal import Decimal
 from fractions import Fraction
 from itertools import groupby
 
 from least_squares import exact_fit, height
+from program import HEADER, record, run
+from sweeps import at_cut
 
-HEADER = b"FCL1" + struct.pack("<II", 7, 10_000_000)
 Sample = namedtuple("Sample", "t residual repeats offset")
 
 
@@ -163,14 +162,14 @@ def is_right(line, text, *numbers):
 
 def mistake(log, threshold, ends=None, refits=False, gap=None):
     """Returns the first line of the summary that's wrong, if any is."""
-    body = b"".join(struct.pack("<eeH", ppm, t, 0) * repeats for t, ppm, repeats in log)
-    command = [os.environ["PROGRAM"], "-", "--summary", "--threshold", repr(threshold)]
-    command += ["--refit"] * refits + (["--range", f"{ends[0]}:{ends[1]}"] if ends else [])
-    command += ["--join", repr(gap)] if gap is not None else []
-    run = subprocess.run(command, input=HEADER + body, capture_output=True)
-    lines = [" ".join(line.split()) for line in run.stdout.decode().splitlines()[2:] if line]
+    body = b"".join(record(t, ppm) * repeats for t, ppm, repeats in log)
+    options = ["--summary", "--threshold", repr(threshold)]
+    options += ["--refit"] * refits + (["--range", f"{ends[0]}:{ends[1]}"] if ends else [])
+    options += ["--join", repr(gap)] if gap is not None else []
+    result = run("-", *options, log=HEADER + body)
+    lines = [" ".join(line.split()) for line in result.stdout.splitlines()[2:] if line]
     expected = list(model(log, Fraction(threshold), ends, refits, gap))
-    assert run.returncode == (1 if expected[-1][0].startswith("no fit") else 0), (log, run)
+    assert result.returncode == (1 if expected[-1][0].startswith("no fit") else 0), (log, result)
     for line, wanted in zip(lines, expected):
         if not is_right(line, *wanted):
             return f"got {line!r}, and not {wanted[0]!r} with {[float(x) for x in wanted[1:]]}"
@@ -229,7 +228,7 @@ def with_dips(rng):
     starts = [(rng.uniform(-45, 85), rng.choice([-300, -20, -3, 2, 40])) for _ in range(rng.randint(0, 3))]
     noise, log = rng.choice([0.05, 0.5, 1.5]), []
     for t in sorted(rng.choices(range(-40, 86), k=rng.randint(5, 60))):
-        ppm = 1e-4 * (t - 25) ** 3 - 0.27 * (t - 25) + rng.gauss(0, noise)
+        ppm = at_cut(t) + rng.gauss(0, noise)
         ppm += sum(depth for start, depth in starts if start < t < start + 6)
         log.append((t, round(ppm * 4) / 4 if abs(ppm) < 512 else round(ppm), rng.choice([1, 1, 1, 3])))
     return log + [(850, 1, 1)] * (rng.random() < 0.3)

@@ -1,21 +1,20 @@
 #!/usr/bin/env python3
 """Runs logs of millions of records, and one of random bytes, through the built program."""
-import os
 import random
 import struct
 import subprocess
 import time
 
-PROGRAM = os.environ["PROGRAM"]
-HEADER = b"FCL1" + struct.pack("<II", 7, 10_000_000)
+from program import HEADER, record, run, start
+from sweeps import at_cut
 
 
-def run(body, *options):
-    """Returns the exit code, the summary and the report's last line."""
+def report_on(body, *options):
+    """Returns the exit code, the summary and the words of the full report's last line."""
     with open("large.fcl", "wb") as file:
         file.write(HEADER + body)
-    summary = subprocess.run([PROGRAM, "-s", "large.fcl", *options], capture_output=True, text=True)
-    with subprocess.Popen([PROGRAM, "large.fcl", *options], stdout=subprocess.PIPE) as full:
+    summary = run("-s", "large.fcl", *options)
+    with start("large.fcl", *options, stderr=None) as full:
         last = subprocess.check_output(["tail", "-n", "1"], stdin=full.stdout, text=True)
     assert full.returncode == summary.returncode
     return summary.returncode, summary.stdout, last.split()
@@ -23,17 +22,17 @@ def run(body, *options):
 
 def readings(t):
     """10,000 readings at one temperature, of which the counter loses the last."""
-    ppm = 1e-4 * (t - 25) ** 3 - 0.27 * (t - 25) - (4 if 50 <= t < 51 else 0)
-    return struct.pack("<eeH", ppm, t, 0) * 9_999 + struct.pack("<eeH", float("nan"), t, 0)
+    ppm = at_cut(t) - (4 if 50 <= t < 51 else 0)
+    return record(t, ppm) * 9_999 + record(t, float("nan"))
 
 
-code, summary, last = run(b"".join(readings(-40 + step / 8) for step in range(1000)))
+code, summary, last = report_on(b"".join(readings(-40 + step / 8) for step in range(1000)))
 assert code == 0
 assert "10,000,000 records: 9,999,000 kept, 1,000 rejected" in summary, summary
 assert "\n1 activity dip " in summary and "dip 1: 50 to 50.875 C, 79,992 samples" in summary, summary
 assert last == ["60000006", "84.875", "nan:7e00", "0000", "-", "rejected"], last
 
-code, summary, last = run(random.Random(1).randbytes(6_000_005))
+code, summary, last = report_on(random.Random(1).randbytes(6_000_005))
 assert code == 1
 assert "truncated tail: 5 bytes at offset 6000012" in summary
 assert last[0] == "6000006", last
@@ -41,9 +40,9 @@ assert last[0] == "6000006", last
 # Both groups of five are off a flat curve by a pattern that no cubic has any part in, so the
 # deviations are the exact residuals. At -39 and -37 °C they're just the threshold.
 pattern = [0.25, -1, 1.5, -1, 0.25]
-soak = [struct.pack("<eeH", 8 * ppm, 60 + i / 32, 0) * 1_000_000 for i, ppm in enumerate(pattern)]
-cold = [struct.pack("<eeH", ppm, -40 + i, 0) for i, ppm in enumerate(pattern)]
-code, summary, last = run(b"".join(soak + cold))
+soak = [record(60 + i / 32, 8 * ppm) * 1_000_000 for i, ppm in enumerate(pattern)]
+cold = [record(-40 + i, ppm) for i, ppm in enumerate(pattern)]
+code, summary, last = report_on(b"".join(soak + cold))
 assert code == 0
 assert "\n6 activity dips " in summary and "dip 1: -38 to -38 C, 1 sample" in summary, summary
 assert "\nno turnover\n" in summary, summary
@@ -51,19 +50,19 @@ assert "\nno turnover\n" in summary, summary
 
 def noisy_readings(t, rng):
     """20 readings at one temperature of a sweep that has a 40 ppm dip."""
-    ppm = 1e-4 * (t - 25) ** 3 - 0.27 * (t - 25) - (40 if 50 <= t < 52 else 0)
-    return b"".join(struct.pack("<eeH", ppm + rng.uniform(-0.3, 0.3), t, 0) for _ in range(20))
+    ppm = at_cut(t) - (40 if 50 <= t < 52 else 0)
+    return b"".join(record(t, ppm + rng.uniform(-0.3, 0.3)) for _ in range(20))
 
 
 # A refit of 20 million records takes about 2 s. The limit allows for the listing, and a slow machine.
 rng = random.Random(1)
 temperatures = [struct.unpack("<e", struct.pack("<e", -40 + step / 160))[0] for step in range(20_000)]
 groups = [noisy_readings(t, rng) for t in temperatures]
-body = b"".join(group * 50 for group in groups) + struct.pack("<eeH", 1, 850, 0) * 1000
+body = b"".join(group * 50 for group in groups) + record(850, 1) * 1000
 subnormal = 50 * sum(0 < abs(ppm) < 2**-14 for ppm, *_ in struct.iter_unpack("<eeH", b"".join(groups)))
 dipped = 1000 * sum(50 <= t < 52 for t in temperatures)
 started = time.monotonic()
-code, summary, last = run(body, "--refit", "--range", "-40:85")
+code, summary, last = report_on(body, "--refit", "--range", "-40:85")
 assert code == 0 and time.monotonic() - started < 60
 assert "range -40 to 85 C: 1,000 kept samples outside" in summary, summary
 assert f"refit: {20_000_000 - subnormal - dipped:,} samples used, {dipped:,} left out" in summary, summary
@@ -72,16 +71,15 @@ assert "turnover at -5.00 C" in summary and "turnover at 55.00 C" in summary, su
 assert last[1:] == ["850", "1", "0000", "-", "kept", "outside"], last
 
 # The cut is halved a thousand times here, which would take minutes if each round read the log.
-body = b"".join(struct.pack("<eeH", 4, t, 0) * 100_000 for t in range(100)) + struct.pack("<eeH", 900, 50, 0)
-command = [PROGRAM, "-", "-s", "--refit", "-t", "1e-300"]
-summary = subprocess.run(command, input=HEADER + body, capture_output=True, check=True, timeout=30).stdout
-assert b"refit: 10,000,000 samples used, 1 left out" in summary, summary
+body = b"".join(record(t, 4) * 100_000 for t in range(100)) + record(50, 900)
+result = run("-", "-s", "--refit", "-t", "1e-300", log=HEADER + body, timeout=30)
+assert result.returncode == 0 and "refit: 10,000,000 samples used, 1 left out" in result.stdout, result
 
 # Every normal temperature is a dip by itself, on the other side of the curve from its neighbors.
 patterns = [*range(0xFBFF, 0x83FF, -1), *range(0x400, 0x7C00)]
 body = b"".join(struct.pack("<eHH", 8 * (-1) ** i, bits, 0) for i, bits in enumerate(patterns)) * 100
-code, summary, last = run(body)
+code, summary, last = report_on(body)
 assert code == 0 and "\n61,440 activity dips " in summary, summary[:999]
-code, summary, last = run(body, "--join", "32", "-w", "131008")
+code, summary, last = report_on(body, "--join", "32", "-w", "131008")
 assert code == 0 and "dip 1: -65504 to 65504 C, 6,144,000 samples" in summary, summary[:999]
 assert "\n1 activity dip " in summary and last[-3:] == ["kept", "dip", "1"], last

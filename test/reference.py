@@ -1,16 +1,14 @@
 #!/usr/bin/env python3
 """Checks the built program against Python's own half floats and a fit in exact fractions."""
 import math
-import os
 import random
 import re
 import struct
-import subprocess
 from fractions import Fraction
 
 from least_squares import exact_fit, height
-
-HEADER = b"FCL1" + struct.pack("<II", 7, 10_000_000)
+from program import HEADER, run
+from sweeps import at_cut
 
 
 def number(bits):
@@ -28,9 +26,9 @@ def pattern(x):
 def decode(records, *options):
     """Runs the program, checks each row against its record, and returns the summary and kept rows."""
     log = HEADER + b"".join(struct.pack("<HHH", *record) for record in records)
-    command = [os.environ["PROGRAM"], "-", *options]
-    run = subprocess.run(command, input=log, capture_output=True, check=True)
-    summary, table = run.stdout.decode().split("status\n")
+    result = run("-", *options, log=log)
+    assert result.returncode == 0, result.stderr
+    summary, table = result.stdout.split("status\n")
     rows = [line.split() for line in table.splitlines()]
     assert len(rows) == len(records)
     kept = []
@@ -81,7 +79,7 @@ def sweep(rng):
     records = []
     for i in range(500):
         t = -40 + i / 4 + rng.gauss(0, 0.2)
-        ppm = 1e-4 * (t - 26) ** 3 - 0.27 * (t - 26) + rng.gauss(0, 0.2)
+        ppm = at_cut(t, inflection=26) + rng.gauss(0, 0.2)
         ppm += depth if start < t < start + 2 else 0
         lost = rng.choice([0x7E00, 0xFC00, 0x0001]) if rng.random() < 0.03 else None
         records.append((lost or pattern(ppm), pattern(t), rng.getrandbits(16)))

@@ -1,23 +1,22 @@
-"""Long, noisy sweeps, and their refits, for the scripts that time those."""
+"""The AT-cut curve, and long, noisy sweeps of it for the scripts that time their refits."""
 import hashlib
-import os
 import random
 import re
 import resource
-import struct
-import subprocess
+
+from program import HEADER, record, run
 
 
-def at_cut(t):
-    return 1e-4 * (t - 25) ** 3 - 0.27 * (t - 25)
+def at_cut(t, inflection=25):
+    """A typical AT cut's deviation in ppm. It turns over 30 °C on each side of its inflection."""
+    return 1e-4 * (t - inflection) ** 3 - 0.27 * (t - inflection)
 
 
 def log_of(size, sample):
     """`sample(i, size, rng)` gives record i's temperature and deviation."""
-    rng, log = random.Random(2), bytearray(b"FCL1" + struct.pack("<II", 7, 10_000_000))
+    rng, log = random.Random(2), bytearray(HEADER)
     for i in range(size):
-        t, ppm = sample(i, size, rng)
-        log += struct.pack("<eeH", ppm, t, 0)
+        log += record(*sample(i, size, rng))
     return log
 
 
@@ -28,15 +27,13 @@ def even_noise(i, size, rng):
 
 def refit(log, seconds, *options):
     """Returns the summary. The limit is on processor time, which other scripts don't use up."""
-    run = subprocess.run(
-        [os.environ["PROGRAM"], "-", "--summary", "--refit", *options],
-        input=log,
-        capture_output=True,
-        preexec_fn=lambda: resource.setrlimit(resource.RLIMIT_CPU, (seconds, seconds)),
-    )
-    assert run.returncode >= 0, f"the refit was stopped, with a limit of {seconds} s"
-    assert run.returncode == 0, run.stderr
-    return run.stdout.decode()
+    def limit_time():
+        resource.setrlimit(resource.RLIMIT_CPU, (seconds, seconds))
+
+    result = run("-", "--summary", "--refit", *options, log=log, preexec_fn=limit_time)
+    assert result.returncode >= 0, f"the refit was stopped, with a limit of {seconds} s"
+    assert result.returncode == 0, result.stderr
+    return result.stdout
 
 
 def check_summary(summary, usage, digest):
