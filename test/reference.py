@@ -1,12 +1,13 @@
 #!/usr/bin/env python3
 """Checks the built program against Python's own half floats and a fit in exact fractions."""
-import math
 import random
 import re
 import struct
 from fractions import Fraction
 
+from drawn_logs import crowded
 from least_squares import exact_fit, height
+from model import has_fit, thresholds_around
 from program import HEADER, run
 from sweeps import at_cut
 
@@ -91,23 +92,17 @@ def check_edges(records):
     _, kept = decode(records)
     a = exact_fit([(t, ppm, 1) for t, ppm, *_ in kept])
     for i, (t, ppm, *_) in enumerate(kept):
-        size = abs(ppm - height(a, t))
-        at_edge = float(size) if float(size) >= size > 0 else math.nextafter(float(size), math.inf)
+        at_edge, just_under = thresholds_around(ppm - height(a, t))
         assert not decode(records, "-t", repr(at_edge))[1][i][3], (records, i)
-        if size > 0:
-            assert decode(records, "-t", repr(float(size) * (1 - 1e-15)))[1][i][3], (records, i)
+        if just_under:
+            assert decode(records, "-t", repr(just_under))[1][i][3], (records, i)
 
 
-def odd_records(rng):
-    """A few usable records that crowd together, or lie at the ends of the floats' range."""
-    def usable():
-        low, high = rng.choice([(0x400, 0x7BFF), (0x400, 0x404), (0x7BF8, 0x7BFF), (0x4E40, 0x4E44)])
-        return rng.choice([0, 0x8000]) | rng.randint(low, high)
-
-    while True:
-        records = [(usable(), usable(), 0) for _ in range(rng.randint(4, 8))]
-        if len({temperature for _, temperature, _ in records}) >= 4:
-            return records
+def crowded_records(rng):
+    """The records of a crowded log that has a fit."""
+    while not has_fit(log := crowded(rng)):
+        pass
+    return [(pattern(ppm), pattern(t), 0) for t, ppm, _ in log]
 
 
 # Every pattern, as a deviation and as a temperature.
@@ -121,5 +116,5 @@ for _ in range(8):
 assert check_sweep(sweep(rng) + [(pattern(1), pattern(65504), 0)]) >= 1
 
 for _ in range(60):
-    check_edges(odd_records(rng))
+    check_edges(crowded_records(rng))
 check_edges(sweep(rng)[::16])
