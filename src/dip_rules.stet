@@ -66,8 +66,6 @@ spec fn residual_at(log: CounterLog, curve: Curve, i: Int) -> F64 {
   }
 }
 
-pub spec fn is_past(residual: F64, threshold: F64) -> Bool { residual.abs() > threshold }
-
 // Whether each sample in range at one temperature is past the threshold.
 spec fn is_all_past(log: CounterLog, curve: Curve, threshold: F64, rank: Int) -> Bool {
   every i in 0..log.size() {

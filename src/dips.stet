@@ -8,7 +8,7 @@
 // that it covers is in range too.
 part dip_rules, proofs/dips
 
-import ./fitting { Curve }
+import ./fitting { Curve, is_past }
 import ./floats { Rank }
 import ./logs { CounterLog }
 import ./records { Record }
@@ -38,8 +38,6 @@ pub type Findings {
   pub readonly over_count: Size,
 }
   claim is_in_order(@dips) and is_in_order(@too_wide)
-
-pub fn exceeds(residual: F64, threshold: F64) -> Bool { residual.abs() > threshold }
 
 pub fn find(log: CounterLog, curve: Curve, limits: Limits) -> Findings {
   // A dip covers only kept samples whose residual exceeds the threshold. This is SPEC.md's rule,
@@ -136,7 +134,7 @@ fn levels_of(log: CounterLog, curve: Curve, threshold: F64) -> (List<Level>, Siz
     sample = log.in_range(index) else continue
     residual = fitting.residual(curve, sample)
     rank = floats.rank(sample.temperature)
-    if not exceeds(residual, threshold) {
+    if not fitting.exceeds(residual, threshold) {
       levels[rank] = :within
       continue
     }

@@ -1,13 +1,26 @@
 // The terms that the claims about a fit's samples use. They go by the log's records.
 part of fitting
 
+// The residual for claims, which is worked out from the numbers that the sample's bits name.
+pub spec fn named_residual(curve: Curve, sample: Record) -> F64 {
+  opaque
+
+  residual_from(curve.cubic.at(floats.signed_steps(sample.temperature.bits())), sample.deviation)
+}
+
+pub spec fn residual_from(height: Height, deviation: F16) -> F64 {
+  (F64(floats.signed_steps(deviation.bits()) - height.whole) - height.rest) / 16_777_216.0
+}
+
+pub spec fn is_past(residual: F64, threshold: F64) -> Bool { residual.abs() > threshold }
+
 // The rank of record i's temperature if it's a sample in range and in the band, or else -1.
 pub spec fn taken_rank(log: CounterLog, band: Band?, i: Int) -> Int {
   opaque
 
   if not (0 <= i < log.size()) { return -1 }
   sample = log.in_range(i) else return -1
-  if band is some(it) and dips.is_past(named_residual(it.curve, sample), it.cut) { return -1 }
+  if band is some(it) and is_past(named_residual(it.curve, sample), it.cut) { return -1 }
   floats.rank(sample.temperature)
 }
 
@@ -53,55 +66,5 @@ pub spec fn point_taken(log: CounterLog, band: Band?, rank: floats.Rank) -> Poin
     temperature: floats.of_rank(rank),
     count: count_taken(log, band, rank, rank + 1, log.size()),
     total: i128(total_taken(log, band, rank, log.size())),
-  }
-}
-
-proof fn filter_is_taken(all: [Point], log: CounterLog, band: Band?, ranks: Int) {
-  require 0 <= ranks <= all.size <= floats.rank_count
-  require every rank, point in all { point == point_taken(log, band, rank) }
-  decreases ranks
-  claim all[..ranks].filter(point => point.count > 0) == points_taken(log, band, ranks)
-
-  if ranks > 0 { filter_is_taken(all, log, band, ranks - 1) }
-}
-
-// The points' counts add up to that of the samples.
-pub proof fn points_add_up(log: CounterLog, band: Band?, ranks: Int) {
-  require 0 <= ranks <= floats.rank_count
-  decreases ranks
-  claim points_taken(log, band, ranks).sum(point => point.count)
-    == count_taken(log, band, 0, ranks, log.size())
-
-  counts_add_up(log, band, ranks, log.size())
-  if ranks > 0 { points_add_up(log, band, ranks - 1) }
-}
-
-proof fn counts_add_up(log: CounterLog, band: Band?, ranks: Int, done: Int) {
-  require ranks >= 0
-  decreases done
-  claim count_taken(log, band, 0, ranks, done)
-    == if ranks == 0 {
-      0
-    } else {
-      count_taken(log, band, 0, ranks - 1, done) + count_taken(log, band, ranks - 1, ranks, done)
-    }
-
-  if done > 0 { counts_add_up(log, band, ranks, done - 1) }
-}
-
-pub proof fn taken_at(log: CounterLog, band: Band?, i: Int) {
-  require 0 <= i < log.size()
-  claim taken_rank(log, band, i)
-    == if log.in_range(i) is some(sample)
-        and not (band is some(it) and dips.is_past(named_residual(it.curve, sample), it.cut)) {
-          floats.rank(sample.temperature)
-        } else {
-          -1
-        }
-
-  claim if log.in_range(i) is some(sample) and band is some(it) {
-    height =
-      it.curve.cubic.at(floats.signed_steps(floats.of_rank(floats.rank(sample.temperature)).bits()))
-    identical(named_residual(it.curve, sample), residual_from(height, sample.deviation))
   }
 }

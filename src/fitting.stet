@@ -1,9 +1,8 @@
 // Fits the curve to a log's samples in range, and measures how far they are from it.
-part fit_rules
+part fit_rules, proofs/fitting
 
 import half { F16 }
 import ./cubic { Cubic, Height, Point }
-import ./dips
 import ./floats
 import ./logs { CounterLog }
 import ./records { Record }
@@ -56,16 +55,7 @@ pub fn residual(curve: Curve, sample: Record) -> F64 {
   curve.height(sample.temperature).residual(sample.deviation)
 }
 
-// The residual for claims, which is worked out from the numbers that the sample's bits name.
-pub spec fn named_residual(curve: Curve, sample: Record) -> F64 {
-  opaque
-
-  residual_from(curve.cubic.at(floats.signed_steps(sample.temperature.bits())), sample.deviation)
-}
-
-pub spec fn residual_from(height: Height, deviation: F16) -> F64 {
-  (F64(floats.signed_steps(deviation.bits()) - height.whole) - height.rest) / 16_777_216.0
-}
+pub fn exceeds(residual: F64, threshold: F64) -> Bool { residual.abs() > threshold }
 
 // Returns none unless there are samples in range at four or more temperatures.
 pub fn fit(log: CounterLog) -> Fit? {
@@ -84,7 +74,7 @@ pub fn measure(log: CounterLog, take curve: Curve, points: [Point], cut: F64) ->
   for index in 0..log.size() {
     sample = log.in_range(index) else continue
     distance = residual(curve, sample)
-    if dips.exceeds(distance, cut) { continue }
+    if exceeds(distance, cut) { continue }
     squares += distance * distance
     if largest is some(known) and known.residual.abs() >= distance.abs() { continue }
     largest = Outlier { offset: log.offset(index), residual: distance }
@@ -135,7 +125,7 @@ pub fn points_of(log: CounterLog, band: Band? = none) -> List<Point> {
 
     proof taken_at(log, band, index)
     sample = log.in_range(index) else continue
-    if band is some(it) and dips.exceeds(residual(it.curve, sample), it.cut) { continue }
+    if band is some(it) and exceeds(residual(it.curve, sample), it.cut) { continue }
     edit point = points[floats.rank(sample.temperature)]
     point.count += 1
     point.total += floats.steps(sample.deviation)

@@ -76,7 +76,7 @@ spec fn status(log: CounterLog, outcome: Outcome, index: Size) -> [u8] {
 
 spec fn fitted_status(analysis: Analysis, sample: Record) -> [u8] {
   residual = fitting.named_residual(analysis.fit.curve, sample)
-  if not dips.is_past(residual, analysis.limits.threshold) { return "  kept\n".bytes }
+  if not fitting.is_past(residual, analysis.limits.threshold) { return "  kept\n".bytes }
 
   rank = floats.rank(sample.temperature)
   at = analysis.findings.dips.find_where(dip => dips.is_inside(dip, rank))
@@ -115,7 +115,7 @@ fn add_residual_and_status(edit out: Text, analysis: Analysis, sample: Record) {
 
   residual = fitting.residual(analysis.fit.curve, sample)
   columns.add_residual(edit out, residual, residual_width)
-  if not dips.exceeds(residual, analysis.limits.threshold) {
+  if not fitting.exceeds(residual, analysis.limits.threshold) {
     out.add("  kept\n")
   } else if analysis.findings.dip_of(sample) is some(at) {
     out.add("  kept dip {at + 1}\n")

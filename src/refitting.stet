@@ -2,6 +2,8 @@
 //
 // A deep dip pulls the plain fit so far that good samples are past the threshold too. So the cut,
 // which is how far from the curve a sample may be, starts wide and is halved in each round.
+part proofs/refitting
+
 import ./cubic
 import ./dips
 import ./fitting { Band, Curve, Fit, Usage }
@@ -70,17 +72,6 @@ pub fn refit(log: CounterLog, take plain: Fit, threshold: F64) -> Fit? {
 // Doubles the threshold until the residual doesn't exceed it.
 fn doubled_to_hold(threshold: F64, residual: F64) -> F64 {
   var cut = threshold
-  while dips.exceeds(residual, cut) { cut *= 2.0 }
+  while fitting.exceeds(residual, cut) { cut *= 2.0 }
   cut
-}
-
-// Each sample in range is either in a band or past its cut.
-proof fn taken_or_past(log: CounterLog, band: Band, done: Int) {
-  require 0 <= done <= log.size()
-  decreases done
-  claim fitting.count_taken(log, none, 0, floats.rank_count, done)
-    == fitting.count_taken(log, band, 0, floats.rank_count, done)
-      + dips.count_past(log, band.curve, band.cut, done)
-
-  if done > 0 { taken_or_past(log, band, done - 1) }
 }

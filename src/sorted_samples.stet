@@ -6,7 +6,6 @@ part proofs/sorted_samples
 
 import half { F16 }
 import ./cubic { Height, Point }
-import ./dips
 import ./fitting { Band }
 import ./floats
 import ./logs { CounterLog }

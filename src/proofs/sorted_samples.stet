@@ -24,7 +24,7 @@ spec fn adds_up(lowest: Lowest, deviations: [F16]) -> Bool {
 }
 
 spec fn is_within(deviation: F16, height: Height, cut: F64) -> Bool {
-  not dips.is_past(fitting.residual_from(height, deviation), cut)
+  not fitting.is_past(fitting.residual_from(height, deviation), cut)
 }
 
 spec fn count_within(deviations: [F16], height: Height, cut: F64) -> Int {
