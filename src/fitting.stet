@@ -33,14 +33,24 @@ pub fn Curve.height(self, temperature: F16) -> Height {
   @heights[floats.rank(temperature)] else panic("the curve was made for this sample's log")
 }
 
+// Which of the samples in range a curve is fitted through.
+pub type Selection = all | within(Band)
+
+// The samples whose residuals from a curve don't exceed the cut.
+pub data Band { curve: read Curve, cut: F64 }
+
 // A curve, and what the samples that it was fitted through show.
 pub data Fit {
   curve: Curve,
   coldest: F16,
   hottest: F16,
-  rms: F64,          // The root mean square of the residuals, in ppm.
-  largest: Outlier,  // The first sample that's farthest from the curve.
+  residuals: Residuals,
   refit: Usage? = none,
+}
+
+pub data Residuals {
+  rms: F64,          // The root mean square, in ppm.
+  largest: Outlier,  // The first sample that's farthest from the curve.
 }
 
 // How many of the samples in range a refit used, and how many it left out.
@@ -62,52 +72,54 @@ pub fn fit(log: CounterLog) -> Fit? {
   claim result?.curve.cubic == cubic.fit(points_of(log))
 
   points = points_of(log)
-  measure(log, Curve(try cubic.fit(points), points), points, F64.infinity())
+  curve = Curve(try cubic.fit(points), points)
+  residuals = measure(log, curve, :all)
+  Fit(curve, points, residuals)
 }
 
-// The points are those of the samples that the curve was fitted through, which are the ones whose
-// residuals don't exceed the cut.
-pub fn measure(log: CounterLog, take curve: Curve, points: [Point], cut: F64) -> Fit {
+// The points are those that the curve was fitted through, coldest first.
+pub fn Fit.new(take curve: Curve, points: [Point], residuals: Residuals) -> Fit {
   claim identical(result.curve, curve)
-
-  var squares = 0.0, largest: Outlier? = none
-  for index in 0..log.size() {
-    sample = log.in_range(index) else continue
-    distance = residual(curve, sample)
-    if exceeds(distance, cut) { continue }
-    squares += distance * distance
-    if largest is some(known) and known.residual.abs() >= distance.abs() { continue }
-    largest = Outlier { offset: log.offset(index), residual: distance }
-  }
 
   Fit {
     curve,
     coldest: points[0].temperature,
     hottest: points[points.size - 1].temperature,
-    rms: (squares / F64(sample_count(points))).sqrt(),
-    largest: largest else panic("a log with a fit has a sample in range"),
+    residuals,
   }
 }
 
-// The samples whose residuals from a curve don't exceed the cut.
-pub data Band { curve: read Curve, cut: F64 }
+// Sums up how far the selected samples are from a curve. A band has to be around that same curve.
+pub fn measure(log: CounterLog, curve: Curve, selection: Selection) -> Residuals {
+  proved require if selection is :within(band) { identical(band.curve, curve) }
 
-// Sums up the samples in range, or just those in a band. Returns a point for each of their
-// temperatures, coldest first. However long the log is, that's fewer than 65,536 points, and the
-// cubic through them is the one through the samples. With a band, this is the plain version of
-// `SortedSamples.points_in`.
-pub fn points_of(log: CounterLog, band: Band? = none) -> List<Point> {
-  claim result == points_taken(log, band, floats.rank_count)
-  claim every point in result { point.count > 0 and sums_up(point, log, band, log.size()) }
-
-  // No temperature comes twice, and no sample is missed.
-  claim every j, point in result {
-    every i in 0..j {
-      floats.rank(result[i].temperature) < floats.rank(point.temperature)
-    }
+  var count = 0, squares = 0.0, largest: Outlier? = none
+  for index in 0..log.size() {
+    sample = log.in_range(index) else continue
+    distance = residual(curve, sample)
+    if selection is :within(band) and exceeds(distance, band.cut) { continue }
+    count += 1
+    squares += distance * distance
+    if largest is some(known) and known.residual.abs() >= distance.abs() { continue }
+    largest = Outlier { offset: log.offset(index), residual: distance }
   }
 
-  claim result.sum(point => point.count) == count_taken(log, band, 0, floats.rank_count, log.size())
+  Residuals {
+    rms: (squares / F64(count)).sqrt(),
+    largest: largest else panic("a fit has a sample"),
+  }
+}
+
+// Sums up all the samples in range. Returns a point for each of their temperatures, coldest first.
+// However long the log is, that's fewer than 65,536 points, and the cubic through them is the one
+// through the samples.
+pub fn points_of(log: CounterLog) -> List<Point> {
+  claim result == points_taken(log, :all, floats.rank_count)
+  claim every point in result { point.count > 0 and sums_up(point, log, :all, log.size()) }
+
+  // No temperature comes twice, and no sample is missed.
+  claim is_coldest_first(result)
+  claim result.sum(point => point.count) == count_taken(log, :all, 0, floats.rank_count, log.size())
 
   var points = List.filled_by(floats.rank_count, rank => Point {
     temperature: floats.of_rank(rank),
@@ -117,21 +129,20 @@ pub fn points_of(log: CounterLog, band: Band? = none) -> List<Point> {
 
   for index in 0..log.size() {
     invariant every rank, point in points {
-      point.temperature == floats.of_rank(rank) and sums_up(point, log, band, index)
+      point.temperature == floats.of_rank(rank) and sums_up(point, log, :all, index)
     }
 
     invariant points.sum(point => point.count)
-      == count_taken(log, band, 0, floats.rank_count, index)
+      == count_taken(log, :all, 0, floats.rank_count, index)
 
-    proof taken_at(log, band, index)
+    proof taken_at(log, :all, index)
     sample = log.in_range(index) else continue
-    if band is some(it) and exceeds(residual(it.curve, sample), it.cut) { continue }
     edit point = points[floats.rank(sample.temperature)]
     point.count += 1
     point.total += floats.steps(sample.deviation)
   }
 
-  proof filter_is_taken(points, log, band, floats.rank_count)
+  proof filter_is_taken(points, log, :all, floats.rank_count)
   points.retain(point => point.count > 0)
   points
 }

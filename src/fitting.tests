@@ -18,7 +18,7 @@ test "rejected samples and the order of the records don't move the curve" (more:
   (clean, dirty) = (try fit_of(rows), try fit_of(mixed))
   expect dirty.curve.cubic.around(25) == clean.curve.cubic.around(25)
   expect dirty.coldest == clean.coldest and dirty.hottest == clean.hottest
-  expect (dirty.rms - clean.rms).abs() < 1e-12
+  expect (dirty.residuals.rms - clean.residuals.rms).abs() < 1e-12
 }
 
 test "the largest residual is the first of those that tie" {
@@ -31,5 +31,5 @@ test "the largest residual is the first of those that tie" {
     (2.0, 0.0),
     (3.0, 0.0),
   ]
-  expect (try fit_of(rows)).largest == Outlier { offset: 30, residual: -2.0 }
+  expect (try fit_of(rows)).residuals.largest == Outlier { offset: 30, residual: -2.0 }
 }

@@ -19,7 +19,7 @@ pub fn refit(log: CounterLog, take plain: Fit, threshold: F64) -> Fit? {
   // The curve is the fit of exactly those samples in range that aren't past the threshold from it.
   claim if result is some(fit) {
     band = Band { curve: fit.curve, cut: threshold }
-    cubic.fit(fitting.points_taken(log, band, floats.rank_count)) == fit.curve.cubic
+    cubic.fit(fitting.points_taken(log, :within(band), floats.rank_count)) == fit.curve.cubic
   }
 
   // Those are the ones that it counts as used, and they're at least half. The number left out is
@@ -27,12 +27,12 @@ pub fn refit(log: CounterLog, take plain: Fit, threshold: F64) -> Fit? {
   claim if result is some(fit) {
     band = Band { curve: fit.curve, cut: threshold }
     fit.refit is some(usage)
-      and usage.used == fitting.count_taken(log, band, 0, floats.rank_count, log.size())
+      and usage.used == fitting.count_taken(log, :within(band), 0, floats.rank_count, log.size())
       and usage.left_out == dips.count_past(log, fit.curve, threshold, log.size())
       and usage.left_out <= usage.used
   }
 
-  var cut = doubled_to_hold(threshold, plain.largest.residual)
+  var cut = doubled_to_hold(threshold, plain.residuals.largest.residual)
   sampled = fitting.points_of(log)
   total = fitting.sample_count(sampled)
   var curve = take plain.curve, used = sampled, samples = SortedSamples(log)
@@ -51,7 +51,8 @@ pub fn refit(log: CounterLog, take plain: Fit, threshold: F64) -> Fit? {
       if cut == threshold { break }
 
       // Nothing changes until the cut is under the largest residual, so skip the rounds till then.
-      cut = doubled_to_hold(threshold, fitting.measure(log, copy curve, used, cut).largest.residual)
+      largest = fitting.measure(log, curve, :within(Band { curve, cut })).largest
+      cut = doubled_to_hold(threshold, largest.residual)
       continue
     }
 
@@ -60,13 +61,12 @@ pub fn refit(log: CounterLog, take plain: Fit, threshold: F64) -> Fit? {
     used = taken
   }
 
-  proof taken_or_past(log, Band { curve, cut }, log.size())
-  proof fitting.points_add_up(log, Band { curve, cut }, floats.rank_count)
+  band = Band { curve, cut: threshold }
+  proof taken_or_past(log, band, log.size())
+  proof fitting.points_add_up(log, :within(band), floats.rank_count)
+  residuals = fitting.measure(log, curve, :within(band))
   count = fitting.sample_count(used)
-  Fit {
-    ..fitting.measure(log, curve, used, threshold),
-    refit: Usage { used: count, left_out: total - count },
-  }
+  Fit { ..Fit(curve, used, residuals), refit: Usage { used: count, left_out: total - count } }
 }
 
 // Doubles the threshold until the residual doesn't exceed it.

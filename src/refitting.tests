@@ -50,7 +50,8 @@ test "the curve is the plain fit of just the samples that aren't past the thresh
     .map(i => rows[i])
   again = try fitting.fit(logs.decode(sample_logs.of_numbers(near)))
   expect found.curve.cubic.around(25) == again.curve.cubic.around(25)
-  expect (found.coldest, found.hottest, found.rms) == (again.coldest, again.hottest, again.rms)
+  expect (found.coldest, found.hottest) == (again.coldest, again.hottest)
+  expect found.residuals.rms == again.residuals.rms
 
   past = dips.find(log, found.curve, Limits { threshold: 1.0, max_width: 5.0 }).over_count
   expect found.refit == Usage { used: near.size, left_out: past }

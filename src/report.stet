@@ -5,7 +5,7 @@ import ./columns
 import ./dips { Findings, Limits, Span }
 import ./dropouts { Dropout }
 import ./floats
-import ./fitting { Fit }
+import ./fitting { Fit, Residuals }
 import ./logs { CounterLog }
 
 // The coefficients are given around this temperature in °C, as on a crystal's data sheet.
@@ -89,8 +89,9 @@ fn add_fit(edit out: Text, fit: Fit) {
     out.add(if is_swept { "\n" } else { ", outside the sweep\n" })
   }
 
-  out.add("residuals: rms {residual(fit.rms)} ppm, ")
-  out.add("largest {residual(fit.largest.residual)} ppm at offset {fit.largest.offset}\n")
+  Residuals { rms, largest } = fit.residuals
+  out.add("residuals: rms {residual(rms)} ppm, ")
+  out.add("largest {residual(largest.residual)} ppm at offset {largest.offset}\n")
   if fit.refit is some(usage) {
     out.add("refit: {usage.used.with_noun("sample", "samples")} used, ")
     out.add("{usage.left_out.with_commas()} left out\n")

@@ -46,16 +46,16 @@ pub fn SortedSamples.new(log: CounterLog) -> SortedSamples {
   SortedSamples { log, groups }
 }
 
-// Returns what `fitting.points_of` does, without reading the log.
+// Returns a point for each temperature that has samples in the band, without reading the log.
 pub fn SortedSamples.points_in(edit self, band: Band) -> List<Point> {
   require band.cut >= 0.0
-  claim result == fitting.points_taken(@log, band, floats.rank_count)
+  claim result == fitting.points_taken(@log, :within(band), floats.rank_count)
   claim identical(@log, old @log)
 
   var points = List<Point>()
   for rank in 0..floats.rank_count {
     // The points so far are those of the colder temperatures.
-    invariant points == fitting.points_taken(@log, band, rank)
+    invariant points == fitting.points_taken(@log, :within(band), rank)
 
     if @groups.get(rank + prefetch_distance) is some(later) {
       later.deviations.prefetch(later.below.count)

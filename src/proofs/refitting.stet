@@ -5,8 +5,8 @@ part of refitting
 proof fn taken_or_past(log: CounterLog, band: Band, done: Int) {
   require 0 <= done <= log.size()
   decreases done
-  claim fitting.count_taken(log, none, 0, floats.rank_count, done)
-    == fitting.count_taken(log, band, 0, floats.rank_count, done)
+  claim fitting.count_taken(log, :all, 0, floats.rank_count, done)
+    == fitting.count_taken(log, :within(band), 0, floats.rank_count, done)
       + dips.count_past(log, band.curve, band.cut, done)
 
   if done > 0 { taken_or_past(log, band, done - 1) }

@@ -44,8 +44,10 @@ spec fn sums_to_taken(
   done: Int,
 ) -> Bool {
   height = band.curve.cubic.at(steps_of(floats.of_rank(rank)))
-  count_within(deviations, height, band.cut) == fitting.count_taken(log, band, rank, rank + 1, done)
-    and total_within(deviations, height, band.cut) == fitting.total_taken(log, band, rank, done)
+  count_within(deviations, height, band.cut)
+      == fitting.count_taken(log, :within(band), rank, rank + 1, done)
+    and total_within(deviations, height, band.cut)
+      == fitting.total_taken(log, :within(band), rank, done)
 }
 
 proof fn group_is_taken(deviations: [F16], log: CounterLog, band: Band, rank: floats.Rank) {
@@ -62,7 +64,7 @@ proof fn unsorted_are_taken(log: CounterLog, band: Band, rank: floats.Rank, done
 
   if done > 0 {
     unsorted_are_taken(log, band, rank, done - 1)
-    fitting.taken_at(log, band, done - 1)
+    fitting.taken_at(log, :within(band), done - 1)
   }
 }
 
