@@ -32,22 +32,23 @@ pub fn refit(log: CounterLog, take plain: Fit, threshold: F64) -> Fit? {
       and usage.left_out <= usage.used
   }
 
+  all_points = fitting.points_of(log)
+  in_range_count = fitting.sample_count(all_points)
+  var sorted = SortedSamples(log)
+  var curve = take plain.curve, fitted_points = all_points
   var cut = doubled_to_hold(threshold, plain.residuals.largest.residual)
-  sampled = fitting.points_of(log)
-  total = fitting.sample_count(sampled)
-  var curve = take plain.curve, used = sampled, samples = SortedSamples(log)
 
   // This ends. Once the cut stays the same, each new curve lowers the sum of the squared residuals,
   // with each capped at the cut, so no curve comes twice.
   loop {
-    invariant cubic.fit(used) == curve.cubic and identical(samples.log, log)
+    invariant cubic.fit(fitted_points) == curve.cubic and identical(sorted.log, log)
 
     cut = max(cut / 2.0, threshold)
-    taken = samples.points_in(Band { curve, cut })
+    band_points = sorted.points_in(Band { curve, cut })
 
     // Other samples could add up to the same points. But those give the same curve, so the next
     // round would take them again.
-    if taken == used {
+    if band_points == fitted_points {
       if cut == threshold { break }
 
       // Nothing changes until the cut is under the largest residual, so skip the rounds till then.
@@ -56,17 +57,20 @@ pub fn refit(log: CounterLog, take plain: Fit, threshold: F64) -> Fit? {
       continue
     }
 
-    if 2 * fitting.sample_count(taken) < total { return none }
-    curve = Curve(try cubic.fit(taken), sampled)
-    used = taken
+    if 2 * fitting.sample_count(band_points) < in_range_count { return none }
+    curve = Curve(try cubic.fit(band_points), all_points)
+    fitted_points = band_points
   }
 
   band = Band { curve, cut: threshold }
   proof taken_or_past(log, band, log.size())
   proof fitting.points_add_up(log, :within(band), floats.rank_count)
   residuals = fitting.measure(log, curve, :within(band))
-  count = fitting.sample_count(used)
-  Fit { ..Fit(curve, used, residuals), refit: Usage { used: count, left_out: total - count } }
+  used = fitting.sample_count(fitted_points)
+  Fit {
+    ..Fit(curve, fitted_points, residuals),
+    refit: Usage { used, left_out: in_range_count - used },
+  }
 }
 
 // Doubles the threshold until the residual doesn't exceed it.
