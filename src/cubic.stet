@@ -5,20 +5,13 @@
 // digits, and any rounding at all can decide a tie, or put a residual past the threshold.
 import big { Integer }
 import half { F16 }
-import ./floats { steps_per_unit }
+import ./floats { shift_count, significand_bits, steps_per_unit }
 
 // A turnover's temperature is worked out to within 2^-128 of a step.
 const root_bits = 128
 
-// A float holds this many bits of a whole number exactly, even after a deviation is subtracted.
-pub const whole_bits = 52
-
 // The normal equations have the sums of the temperatures' powers from 0 to 6.
 const moment_count = 7
-
-// In steps, a float is a significand of this many bits, shifted left by less than `shift_count`.
-const significand_bits = 11
-const shift_count = 31
 
 // A height is first estimated in fixed point, with this many bits after the point. The estimate is
 // rounded down in seven places, so it's off by less than `max_error` of its units.
@@ -84,7 +77,7 @@ inline fn power_sums(points: [Point], count: Size, weight: fn(Point) -> i128) ->
 
   var by_shift = [[i128(0); moment_count]; shift_count]
   for point in points {
-    (significand, shift) = split(floats.steps(point.temperature))
+    (significand, shift) = floats.split(floats.steps(point.temperature))
     var term = weight(point)
     for k in 0..count {
       if k > 0 { term *= significand }
@@ -97,12 +90,6 @@ inline fn power_sums(points: [Point], count: Size, weight: fn(Point) -> i128) ->
     for shift, sums in by_shift { total = total.add(Integer.from_i128(sums[k]).shl(k * shift)) }
     total
   })
-}
-
-// Returns a float's significand and its shift.
-fn split(steps: Int) -> (Int, Size) {
-  shift = max(steps.abs().bit_width() - significand_bits, 0)
-  (steps >> shift, shift)
 }
 
 // Expands a square matrix along its first row.
@@ -120,10 +107,14 @@ fn determinant(columns: [List<Integer>]) -> Integer {
   sum
 }
 
+// A float holds this many bits of a whole number exactly, even after a deviation is subtracted.
+const whole_bits = 52
+pub type WholeSteps = Int where -(1 << whole_bits) <= it <= 1 << whole_bits
+
 // The curve's deviation at one temperature: the nearest whole number of steps, and what's left.
 // Far from the samples that it was fitted through, a curve can outgrow any Int. So `whole` has only
 // that number's low `whole_bits`, and any higher ones are in `rest`.
-pub type Height { pub readonly whole: Int, pub readonly rest: F64 }
+pub type Height { pub readonly whole: WholeSteps, pub readonly rest: F64 }
 
 // The temperature is in steps.
 pub fn Cubic.at(self, temperature: Int) -> Height {
@@ -132,7 +123,7 @@ pub fn Cubic.at(self, temperature: Int) -> Height {
 
 // Returns just what `slowly_at` does, or none if the estimate's error could change a bit of that.
 fn Cubic.quickly_at(self, temperature: Int) -> Height? {
-  (significand, shift) = split(temperature)
+  (significand, shift) = floats.split(temperature)
   if shift >= shift_count or significand << shift != temperature { return none }
 
   [a0, a1, a2, a3] = try @scaled[shift]

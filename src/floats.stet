@@ -73,6 +73,16 @@ pub fn steps(x: F16) -> Int {
   if x.bits() >= 0x8000 { -size } else { size }
 }
 
+// In steps, a float is a significand of this many bits, shifted left by less than `shift_count`.
+pub const significand_bits = 11
+pub const shift_count = 31
+
+// Returns the significand and the shift of a float that's given in steps.
+pub fn split(multiple: Int) -> (Int, Size) {
+  shift = max(multiple.abs().bit_width() - significand_bits, 0)
+  (multiple >> shift, shift)
+}
+
 // A float's place among all of them in order of value. The two zeros share the middle one.
 pub type Rank = Int where 0 <= it < rank_count
 pub const rank_count = 65_535

@@ -62,12 +62,16 @@ pub fn SortedSamples.points_in(edit self, band: Band) -> List<Point> {
       later.deviations.prefetch(later.not_above.count)
     }
 
-    proof group_is_taken(@groups[rank].deviations, @log, band, rank)
     edit group = @groups[rank]
-    if group.deviations.is_empty() { continue }
+    if group.deviations.is_empty() {
+      proof none_are_taken(@log, band, rank, @log.size())
+      continue
+    }
 
     temperature = floats.of_rank(rank)
-    (count, total) = group.sum_within(band.curve.height(temperature), band.cut)
+    height = band.curve.height(temperature)
+    proof group_is_taken(group.deviations, height, @log, band, rank)
+    (count, total) = group.sum_within(height, band.cut)
     if count > 0 { points.push(Point { temperature, count, total }) }
   }
 
@@ -84,7 +88,6 @@ fn Group.new(take unsorted: List<F16>) -> Group {
 
 // Returns the count and the total of the deviations that are within the cut of a height.
 fn Group.sum_within(edit self, height: Height, cut: F64) -> (Size, i128) {
-  require height.whole.abs() <= 1 << cubic.whole_bits
   proved require cut >= 0.0
   claim result.0 == count_within(@deviations, height, cut)
   claim result.1 == total_within(@deviations, height, cut)

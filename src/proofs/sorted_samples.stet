@@ -35,42 +35,72 @@ spec fn total_within(deviations: [F16], height: Height, cut: F64) -> Int {
   deviations.sum(it => if is_within(it, height, cut) { steps_of(it) } else { 0 })
 }
 
+spec fn is_height_at(height: Height, band: Band, rank: floats.Rank) -> Bool {
+  identical(height, band.curve.cubic.at(steps_of(floats.of_rank(rank))))
+}
+
 // Whether these are the deviations that a band takes at one rank, as far as their sums show.
 spec fn sums_to_taken(
   deviations: [F16],
+  height: Height,
   log: CounterLog,
   band: Band,
   rank: floats.Rank,
   done: Int,
 ) -> Bool {
-  height = band.curve.cubic.at(steps_of(floats.of_rank(rank)))
   count_within(deviations, height, band.cut)
       == fitting.count_taken(log, :within(band), rank, rank + 1, done)
     and total_within(deviations, height, band.cut)
       == fitting.total_taken(log, :within(band), rank, done)
 }
 
-proof fn group_is_taken(deviations: [F16], log: CounterLog, band: Band, rank: floats.Rank) {
+proof fn group_is_taken(
+  deviations: [F16],
+  height: Height,
+  log: CounterLog,
+  band: Band,
+  rank: floats.Rank,
+) {
   require is_permutation(deviations, deviations_at(log, rank, log.size()))
-  claim sums_to_taken(deviations, log, band, rank, log.size())
+  require is_height_at(height, band, rank)
+  claim sums_to_taken(deviations, height, log, band, rank, log.size())
 
-  unsorted_are_taken(log, band, rank, log.size())
+  unsorted_are_taken(height, log, band, rank, log.size())
 }
 
-proof fn unsorted_are_taken(log: CounterLog, band: Band, rank: floats.Rank, done: Int) {
+proof fn unsorted_are_taken(
+  height: Height,
+  log: CounterLog,
+  band: Band,
+  rank: floats.Rank,
+  done: Int,
+) {
   require 0 <= done <= log.size()
+  require is_height_at(height, band, rank)
   decreases done
-  claim sums_to_taken(deviations_at(log, rank, done), log, band, rank, done)
+  claim sums_to_taken(deviations_at(log, rank, done), height, log, band, rank, done)
 
   if done > 0 {
-    unsorted_are_taken(log, band, rank, done - 1)
+    unsorted_are_taken(height, log, band, rank, done - 1)
+    fitting.taken_at(log, :within(band), done - 1)
+  }
+}
+
+// A rank with no samples has no height, and nothing is taken there.
+proof fn none_are_taken(log: CounterLog, band: Band, rank: floats.Rank, done: Int) {
+  require 0 <= done <= log.size(), deviations_at(log, rank, done).size == 0
+  decreases done
+  claim fitting.count_taken(log, :within(band), rank, rank + 1, done) == 0
+
+  if done > 0 {
+    none_are_taken(log, band, rank, done - 1)
     fitting.taken_at(log, :within(band), done - 1)
   }
 }
 
 // Rounding never gives the higher of two deviations the lower residual.
 proof fn residuals_rise(lower: F16, higher: F16, height: Height, edge: F64) {
-  require steps_of(lower) <= steps_of(higher), height.whole.abs() <= 1 << cubic.whole_bits
+  require steps_of(lower) <= steps_of(higher)
   claim if fitting.residual_from(height, higher) < edge {
     fitting.residual_from(height, lower) < edge
   }
@@ -82,7 +112,7 @@ proof fn residuals_rise(lower: F16, higher: F16, height: Height, edge: F64) {
 
 // So the deviations on each side of a stretch's ends show that it's all of those within the cut.
 proof fn stretch_is_within(deviations: [F16], height: Height, cut: F64, from: Int, to: Int) {
-  require is_rising(deviations), cut >= 0.0, height.whole.abs() <= 1 << cubic.whole_bits
+  require is_rising(deviations), cut >= 0.0
   require 0 <= from <= deviations.size, 0 <= to <= deviations.size
   require from == 0 or fitting.residual_from(height, deviations[from - 1]) < -cut
   require from == deviations.size or not (fitting.residual_from(height, deviations[from]) < -cut)
