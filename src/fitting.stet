@@ -7,8 +7,8 @@ import ./floats
 import ./logs { CounterLog }
 import ./records { Record }
 
-// A cubic, with its height at each rank of temperature that a log has a sample in range at. A
-// height takes big integers to work out, which would be too slow to do for each sample.
+// A cubic, with its height at each rank of temperature that a log has a sample in range at. A long
+// log has many samples at each, and looking a height up is quicker than working it out again.
 pub type Curve { pub readonly cubic: Cubic, heights: List<Height?> }
   where heights.size == floats.rank_count
   claim every rank, height in @heights {
