@@ -72,6 +72,32 @@ fn print_report(log: CounterLog, outcome: Outcome, lists_records: Bool) {
   })
 }
 
+// The reasons to exit with 1 after a report.
+table Problem          | message: LogLine {
+  second_header        | "the log has a second header, so the report mixes logs"
+  truncated_tail       | "the log has a truncated tail"
+  too_few_temperatures | "there are too few kept samples to fit a curve"
+  too_scattered        | "too few samples lie near one curve"
+}
+
+// A second header is always given, and comes first. After it comes a truncated tail, or else the
+// reason that there's no fit.
+fn problems_of(log: CounterLog, outcome: Outcome) -> List<Problem> {
+  var problems = List<Problem>()
+  if log.second_header is not none { problems.push(:second_header) }
+  if log.tail() is not none {
+    problems.push(:truncated_tail)
+  } else {
+    match outcome {
+      :fitted(_) => {}
+      :too_few_temperatures => problems.push(:too_few_temperatures)
+      :too_scattered => problems.push(:too_scattered)
+    }
+  }
+
+  problems
+}
+
 fn main() -> u8 {
   // A log with a second header never exits with 0.
   claim every io.Reader.read_all(_, _) returned bytes {
@@ -94,15 +120,7 @@ fn main() -> u8 {
     return io.report(3, "fclog: the report is incomplete: {e}")
   }
 
-  var code: u8 = 0
-  if log.second_header is not none {
-    code = io.report(1, "fclog: the log has a second header, so the report mixes logs")
-  }
-
-  if log.tail() is not none { return io.report(1, "fclog: the log has a truncated tail") }
-  match outcome {
-    :fitted(_) => code
-    :too_few_temperatures => io.report(1, "fclog: there are too few kept samples to fit a curve")
-    :too_scattered => io.report(1, "fclog: too few samples lie near one curve")
-  }
+  problems = problems_of(log, outcome)
+  for problem in problems { _ = io.report(1, "fclog: {problem.message}") }
+  if problems.is_empty() { 0 } else { 1 }
 }
