@@ -17,45 +17,47 @@ pub data Analysis { fit: Fit, limits: Limits, findings: Findings }
 // A log has an analysis, or else one of two reasons that it has no fit.
 pub type Outcome = fitted(Analysis) | too_few_temperatures | too_scattered
 
-// The summary goes out in pieces, since its dropouts' lines could take more memory than the log.
 pub fn write_summary<E>(log: CounterLog, outcome: Outcome, write: fn([u8]) fails E) {
-  rejected = log.rejected.count(is_rejected => is_rejected)
-  var out = "crystal {log.serial}, nominal {log.nominal_hz} Hz\n"
-  out.add("{log.size().with_noun("record", "records")}: ")
-  out.add("{(log.size() - rejected).with_commas()} kept, {rejected.with_commas()} rejected\n")
-  write(out)
+  write_log_lines(log, write)
+  match outcome {
+    :fitted(found) => {
+      write(fit_lines(found.fit))
+      write(dip_lines(log, found.limits, found.findings))
+    }
+    :too_few_temperatures =>
+      write("no fit: a cubic needs kept samples at four or more temperatures\n")
+    :too_scattered => write("no fit: too few samples lie near one curve\n")
+  }
+}
+
+// These go out one at a time, since the dropouts' lines could take more memory than the log.
+fn write_log_lines<E>(log: CounterLog, write: fn([u8]) fails E) {
+  write("crystal {log.serial}, nominal {log.nominal_hz} Hz\n")
+  write(count_line(log))
   for index in 0..log.size() {
     if dropouts.starting_at(log, index) is some(dropout) { write(dropout_line(log, dropout)) }
   }
 
-  out.clear()
   if log.second_header is some(header) {
-    out.add("second header: crystal {header.serial} at offset {header.offset}, ")
-    out.add("so this report mixes logs\n")
+    place = "crystal {header.serial} at offset {header.offset}"
+    write("second header: {place}, so this report mixes logs\n")
   }
 
   if log.tail() is some(tail) {
-    out.add("truncated tail: {tail.size.with_noun("byte", "bytes")} ")
-    out.add("at offset {tail.offset}, not decoded\n")
+    size = tail.size.with_noun("byte", "bytes")
+    write("truncated tail: {size} at offset {tail.offset}, not decoded\n")
   }
 
   if log.range is some(range) {
-    out.add("range {range.low} to {range.high} C: ")
-    out.add("{log.outside_count().with_noun("kept sample", "kept samples")} outside\n")
+    outside = log.outside_count().with_noun("kept sample", "kept samples")
+    write("range {range.low} to {range.high} C: {outside} outside\n")
   }
+}
 
-  match outcome {
-    :fitted(found) => {
-      add_fit(edit out, found.fit)
-      add_dips(edit out, log, found.limits, found.findings)
-    }
-    :too_few_temperatures => {
-      out.add("no fit: a cubic needs kept samples at four or more temperatures\n")
-    }
-    :too_scattered => out.add("no fit: too few samples lie near one curve\n")
-  }
-
-  write(out)
+fn count_line(log: CounterLog) -> Text {
+  rejected = log.rejected.count(is_rejected => is_rejected)
+  records = log.size().with_noun("record", "records")
+  "{records}: {(log.size() - rejected).with_commas()} kept, {rejected.with_commas()} rejected\n"
 }
 
 fn dropout_line(log: CounterLog, dropout: Dropout) -> Text {
@@ -72,8 +74,8 @@ fn dropout_line(log: CounterLog, dropout: Dropout) -> Text {
   out + "\n"
 }
 
-fn add_fit(edit out: Text, fit: Fit) {
-  out.add("\nfit from {exact(fit.coldest)} to {exact(fit.hottest)} C: ")
+fn fit_lines(fit: Fit) -> Text {
+  var out = "\nfit from {exact(fit.coldest)} to {exact(fit.hottest)} C: "
   out.add("ppm = a0 + a1 x + a2 x^2 + a3 x^3, with x = T - {reference_temperature}\n")
   for power, coefficient in fit.curve.cubic.around(reference_temperature) {
     out.add("  a{power} = {printf.format_double(coefficient, 'e', 9).pad_start(16)}\n")
@@ -96,10 +98,12 @@ fn add_fit(edit out: Text, fit: Fit) {
     out.add("refit: {usage.used.with_noun("sample", "samples")} used, ")
     out.add("{usage.left_out.with_commas()} left out\n")
   }
+
+  out
 }
 
-fn add_dips(edit out: Text, log: CounterLog, limits: Limits, findings: Findings) {
-  out.add("\n{findings.dips.size.with_noun("activity dip", "activity dips")} ")
+fn dip_lines(log: CounterLog, limits: Limits, findings: Findings) -> Text {
+  var out = "\n{findings.dips.size.with_noun("activity dip", "activity dips")} "
   out.add("(past {limits.threshold} ppm, at most {limits.max_width} C wide")
   if limits.max_gap is some(gap) { out.add(", joined within {gap} C") }
   out.add(")\n")
@@ -110,6 +114,7 @@ fn add_dips(edit out: Text, log: CounterLog, limits: Limits, findings: Findings)
   elsewhere = findings.over_count - in_dips
   out.add("samples past the threshold: {in_dips.with_commas()} in dips, ")
   out.add("{elsewhere.with_commas()} elsewhere\n")
+  out
 }
 
 fn describe(log: CounterLog, span: Span) -> Text {
