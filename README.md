@@ -1,10 +1,25 @@
 # fclog
 
-Decodes a frequency counter's log of a quartz crystal's temperature sweep. It lists the samples that
-it kept and threw out, fits the crystal's cubic curve, and flags activity dips.
+fclog is for a lab that screens quartz crystals. An oven sweeps a crystal from cold to hot, while a
+frequency counter logs the temperature and the crystal's deviation, which is how far it is from its
+nominal frequency, in parts per million (ppm). fclog reads that log, throws out the samples that
+can't be used, fits a cubic curve to the rest, and flags activity dips.
 
-    $ stet build -o tmp/fclog
-    $ tmp/fclog samples/crystal-1042.fcl
+Its report uses these terms:
+- A **residual** is a sample's measured deviation less the curve's.
+- An **activity dip** is a narrow span of temperature in which the crystal leaves its curve, on
+  either side. It's a fault that can put an oscillator off frequency. fclog flags a span as a dip if
+  every kept sample's residual there is past a threshold, and the span is no wider than a limit.
+- A **turnover** is a temperature at which the curve has a maximum or a minimum, so the frequency
+  hardly changes near it. An AT-cut crystal, which is the usual kind, normally has two.
+
+Read [Limits](#limits) before you pass or fail a crystal by its count of dips. The rules for decoding
+a log and flagging dips are [proved](#whats-proved), and the curve is [only tested](#whats-only-tested).
+
+## Running it
+Build the program with `stet build -o tmp/fclog`, and give it a log:
+
+    $ tmp/fclog --summary samples/crystal-1042.fcl
     crystal 1042, nominal 10000000 Hz
     251 records: 249 kept, 2 rejected
 
@@ -21,10 +36,11 @@ it kept and threw out, fits the crystal's cubic curve, and flags activity dips.
       dip 1: 50 to 52 C, 4 samples, peak -3.0665 ppm at offset 1098
     samples past the threshold: 4 in dips, 0 elsewhere
 
+This crystal has one dip, from 50 to 52 °C. Without `--summary`, the report goes on to give a row for
+each record. These are the rows around the dip:
+
+    $ tmp/fclog samples/crystal-1042.fcl | grep -E 'status|^ +(1086|109.|11[01].|1122) '
       offset  temperature_C        deviation_ppm        flags residual_ppm  status
-          12     -40                  -10.9296875       0000        0.0700  kept
-          18     -39.5                -10.375           0001        0.1071  kept
-         ...
         1086      49.5                 -5.0234375       00b3        0.1410  kept
         1092      50                   -6.625           00b4       -1.4102  kept dip 1
         1098      50.5                 -8.328125        00b5       -3.0665  kept dip 1
@@ -32,29 +48,27 @@ it kept and threw out, fits the crystal's cubic curve, and flags activity dips.
         1110      51.5                 -8.1328125       00b7       -2.7889  kept dip 1
         1116      52                   -6.58984375      00b8       -1.2106  kept dip 1
         1122      52.5                 -5.29296875      00b9        0.1177  kept
-         ...
 
-| Option | |
+A record is rejected if either of its floats is NaN, infinite or subnormal. `kept over` marks a sample
+that's past the threshold but in no dip. Temperatures and deviations are printed with all their
+digits. The fit is worked out exactly, and only its results are rounded, to 64-bit floats. It needs
+kept samples at four or more temperatures.
+
+| Option | What it does |
 |-|-|
-| `-t`, `--threshold PPM` | How far from the curve, on either side, a dip's samples have to be. The default is 1. |
-| `-w`, `--max-width DEGREES` | The widest span of temperature that counts as a dip. The default is 5. |
+| `-t`, `--threshold PPM` | Sets how far from the curve, on either side, a dip's samples have to be. The default is 1. |
+| `-w`, `--max-width DEGREES` | Sets the widest span of temperature that counts as a dip. The default is 5. |
 | `--join DEGREES` | Reports dips that are at most this far apart as one. |
 | `--range LOW:HIGH` | Uses only the kept samples from LOW to HIGH °C, both included, as in `--range -40:85`. |
 | `--refit` | Fits the curve again, without the samples that are past the threshold from it. |
 | `-s`, `--summary` | Leaves out the line for each record. |
 
-Give `-` as the log to read standard input. Temperatures and deviations are printed with all their
-digits, and a residual is the measured deviation less the fitted one. `kept over` marks a sample
-that's past the threshold but in no dip. The fit is worked out exactly, and only its
-results are rounded, to 64-bit floats.
+Give `-` as the log to read standard input. Whatever doesn't start with `FCL1` is refused without
+reading the rest.
 
 The exit code is 0 for a whole report, with or without dips. It's 1 if the report was printed but the
 log has a second header, a truncated tail or no fit, 2 for a wrong option or a file that can't be
 read as a log, and 3 if output was lost. A closed pipe, as after `| head`, ends it quietly with 141.
-
-Whatever doesn't start with `FCL1` is refused without reading the rest. A log is held in memory, at
-about 7 bytes a record. On one core, a summary takes about 15 ns a record, and the full listing about
-75 ns. The fit adds about 0.1 µs for each different temperature of a usual sweep.
 
 ## Signs of a bad log
 These lines follow the count of records. They don't depend on any option, and appear even with no fit.
@@ -64,14 +78,11 @@ These lines follow the count of records. They don't depend on any option, and ap
 
 A dropout is a whole run of two or more rejected records, as when a crystal stops. Each gets a line,
 in the log's order, with the temperatures of the records just before and after it, where there are
-any. **A dropout isn't a dip, and changes no exit code,** so a screen has to look for its line. A
-temperature within 0.00006 °C of 0 is subnormal, unless it's 0 itself, so a sweep of millions of
-records can have a dropout or two there with no fault in the crystal.
+any.
 
 A second header is any two whole records in a row that start with `FCL1` and end with the log's own
 nominal frequency. Only the first is named, and the exit code is 1. Its bytes are still decoded as
-records, so the curve and the dips can't be trusted. **A log of another frequency isn't noticed, and
-nor is one that starts in mid-record,** as it does after a log with a truncated tail.
+records, so the curve and the dips can't be trusted.
 
 ## Fitting the crystal's own curve
 By default the curve goes through every kept sample, so dips and stray readings pull it. These two
@@ -108,19 +119,74 @@ the samples no longer change. Every sample in range then gets its residual from 
 takes fewer than half of the samples in range, or fewer than four temperatures, the report says
 `no fit: too few samples lie near one curve`, and the exit code is 1.
 
-A refit has limits:
-- **It can't always tell a dip from the curve.** At the end of a sweep that's sparse, or short
+## Joining the pieces of one dip
+A span ends where the residual changes sign, so an S-shaped or ragged dip comes out in pieces:
+
+    $ tmp/fclog --summary --refit samples/crystal-7.fcl | tail -n 4
+    2 activity dips (past 1 ppm, at most 5 C wide)
+      dip 1: 49 to 49.5 C, 2 samples, peak 4.0803 ppm at offset 60
+      dip 2: 50.5 to 51 C, 2 samples, peak -5.0785 ppm at offset 72
+    samples past the threshold: 4 in dips, 0 elsewhere
+
+`--join` reports those as one:
+
+    $ tmp/fclog --summary --refit --join 1 samples/crystal-7.fcl | tail -n 3
+    1 activity dip (past 1 ppm, at most 5 C wide, joined within 1 C)
+      dip 1: 49 to 51 C, 4 samples, peak -5.0785 ppm at offset 72
+    samples past the threshold: 4 in dips, 0 elsewhere
+
+From cold to hot, a dip joins the one before it, which may be joined already, if it starts at most
+DEGREES above that one's end and the two together are no wider than the width limit. Their sides of
+the curve don't matter. A span that's too wide is never joined, and a kept sample between two dips
+keeps them apart, however near they are. A joined dip has one number, in its rows too. Its count is
+the total of its pieces, and its peak is the farthest of theirs from the curve, or the colder if they
+tie. The option works with `--range` and `--refit`.
+
+## Limits
+In each of these cases the program follows its rules, but its report can mislead you.
+
+### The count of dips
+- **One sample can be a dip,** so noise alone can make dips.
+- **A deeper dip can lower the count.** Width is measured at the threshold, so a deeper dip of the
+  same shape can be too wide. It's then listed as `too wide for a dip`, and isn't counted as one.
+- **A dip on only one pass of an up-and-down sweep can be missed,** since one sample within the
+  threshold keeps its temperature out of every span.
+- **A dropout isn't a dip, and changes no exit code,** so a screen has to look for its line.
+- **`--join` seldom joins anything on a sweep with steps finer than about 0.5 °C.** Such a sweep
+  nearly always has a sample just where an S-shaped dip crosses the curve. That sample is within the
+  threshold, so no dip may cover it, and the dip is still reported as two.
+
+### The curve
+- **Every sample weighs the same,** so a long soak at one temperature, or a long warm-up, pulls the
+  curve. That can hide a dip or make a false one, even with `--refit`.
+- **A far stray temperature needs `--range`.** The curve passes close to a lone reading at 850 °C,
+  which can hide a dip. A refit uses that reading and leaves out good samples. It may then give up,
+  or report a wrong curve.
+- **A refit can't always tell a dip from the curve.** At the end of a sweep that's sparse, or short
   however dense it is, the curve can bend to meet a dip, and the report gives no warning. With a
   sample every 20 °C from -40 to 80 °C, a 5 ppm dip at the last one isn't flagged, and moves a
   turnover by 6 °C. With one every degree from 0 to 70 °C, and 5 ppm low from 65 °C up, a turnover
   that's really at 55 °C is put at 76.27 °C.
-- **A far stray temperature needs `--range`.** The curve passes close to a lone reading at 850 °C, so
-  a refit uses it and leaves out good samples. It may then give up, or report a wrong curve.
-- **Noise makes it slower.** If many samples are near the threshold, it can need thousands of rounds.
-  Each takes about 3 ms on a dense sweep, however long the log is. A refit also keeps a sorted copy
-  of the deviations, at about 4 bytes a record.
 
-These times were measured with `--summary --refit` on one core, for sweeps from -40 to 85 °C:
+### Damaged logs
+- **Zero padding is read as samples** of 0 ppm at 0 °C, which pull the curve as any others do.
+- **A byte that's lost in mid-log shows only as a truncated tail,** and garbles every later record.
+- **A log that's cut between two records looks whole,** since the header has no count of records.
+- **A second log isn't always noticed.** It's missed if it has another nominal frequency, or starts
+  in mid-record, as it does after a log with a truncated tail.
+- **A good log can look damaged at 0 °C.** A temperature within 0.00006 °C of 0 is subnormal, unless
+  it's 0 itself. So a sweep of millions of records can have a dropout or two there, with no fault in
+  the crystal.
+
+### Time and memory
+A log is held in memory, at about 7 bytes a record. On one core, a summary takes about 15 ns a record,
+and the full listing about 75 ns. The fit adds about 0.1 µs for each different temperature of a usual
+sweep.
+
+A refit also keeps a sorted copy of the deviations, at about 4 bytes a record. **Noise makes it
+slower.** If many samples are near the threshold, it can need thousands of rounds. Each takes about
+3 ms on a dense sweep, however long the log is. These times were measured with `--summary --refit` on
+one core, for sweeps from -40 to 85 °C:
 
 | Sweep | Records | Time |
 |-|-|-|
@@ -132,29 +198,6 @@ These times were measured with `--summary --refit` on one core, for sweeps from 
 
 The number of rounds depends on how the noise falls. Thirteen other draws of the last sweep took from
 6 to 14 s, except for one that took 23 s.
-
-## Joining the pieces of one dip
-A span ends where the residual changes sign, so an S-shaped or ragged dip comes out in pieces:
-
-    2 activity dips (past 1 ppm, at most 5 C wide)
-      dip 1: 49 to 49.5 C, 2 samples, peak 4.0803 ppm at offset 60
-      dip 2: 50.5 to 51 C, 2 samples, peak -5.0785 ppm at offset 72
-
-With `--join 1`, that's:
-
-    1 activity dip (past 1 ppm, at most 5 C wide, joined within 1 C)
-      dip 1: 49 to 51 C, 4 samples, peak -5.0785 ppm at offset 72
-
-From cold to hot, a dip joins the one before it, which may be joined already, if it starts at most
-DEGREES above that one's end and the two together are no wider than the width limit. Their sides of
-the curve don't matter, and a span that's too wide is never joined. A joined dip has one number, in
-its rows too. Its count is the total of its pieces, and its peak is the farthest of theirs from the
-curve, or the colder if they tie. The option works with `--range` and `--refit`.
-
-**A sample that's within the threshold keeps two dips apart,** however near they are, since a dip
-covers only samples that are past it. So an S-shaped dip that was sampled just where it crosses the
-curve is still reported as two. A fine sweep nearly always has such a sample, so **the option seldom
-joins anything on a sweep with steps finer than about 0.5 °C.**
 
 ## The log
 Numbers are little-endian, and floats are IEEE 754 binary16.
@@ -169,7 +212,10 @@ Numbers are little-endian, and floats are IEEE 754 binary16.
 | 16 + 6i | 2 | Its flags, which are shown and otherwise ignored |
 
 ## What's proved
-The log:
+The compiler proves these rules for every input, and `stet prove` checks them again. A span is a dip,
+joined or not, or a stretch that's listed as too wide for one.
+
+### The log
 - A file is decoded exactly when it has a whole header that starts with `FCL1`, and decoding never
   crashes. The serial number and the frequency are those in the header.
 - A sample is rejected exactly when either float has an all-ones exponent or is subnormal. The
@@ -182,7 +228,7 @@ The log:
 - A second header is found exactly when there is one. It's the first, with its own offset and serial
   number, and the program then never exits with 0.
 
-The samples that are used:
+### The samples that are used
 - The samples in range are exactly the kept ones from LOW to HIGH, or all the kept ones if there's no
   `--range`. The count of those outside is right.
 - Neither `--range` nor `--refit` changes which samples are kept, or their values or offsets.
@@ -191,11 +237,11 @@ The samples that are used:
 - If a refit gives a curve, it uses exactly the samples in range that are within the threshold of
   that curve, and those are at least half. Its counts of samples used and left out are right.
 
-Spans, which are the dips, joined or not, and the stretches listed as too wide for a dip:
+### Spans
 - A dip covers only kept samples that are past the threshold. Every span starts and ends at a sample
   in range, and all such samples inside it are past the threshold.
 - If all the kept samples at a temperature in range are past the threshold, it's in exactly one span.
-  If even one isn't, it's in none, so a dip on only one pass of an up-and-down sweep can be missed.
+  If even one isn't, it's in none.
 - A span is a dip exactly when it's no wider than the limit.
 - Without `--join`, a span stays on one side of the curve, going by the largest residual at each
   temperature. Two spans on the same side are separate only if a sample between them is within the
@@ -203,7 +249,8 @@ Spans, which are the dips, joined or not, and the stretches listed as too wide f
 - A span's count is the number of its samples, and its peak is one that's farthest from the curve.
   The total of samples in range that are past the threshold is right.
 
-Joining, for the same log, curve and limits:
+### Joining
+These compare two reports with the same log, curve and limits.
 - Every dip that's found without `--join` is a piece of exactly one that's found with it. The spans
   that are too wide, and the count of samples past the threshold, stay the same.
 - A joined dip starts and ends with a piece, and each of its pieces is at most DEGREES above the one
@@ -211,14 +258,14 @@ Joining, for the same log, curve and limits:
 - A dip takes in the next piece whenever that's near enough and the two are narrow enough, unless a
   sample in range lies between them.
 
-The row for a record:
+### The row for a record
 - It starts with that record's offset, temperature and deviation. Turning each float into text is
   only tested.
 - It ends with `rejected` exactly when the sample is, and with `kept outside` exactly when it's kept
   and outside the range. Of the rest, `kept dip N` marks just the samples inside the Nth dip, and
   `kept over` the others that are past the threshold.
 
-## Where the proofs stop
+### Where the proofs stop
 - **The curve itself is only tested.** The proofs say which samples it's fitted to, and what follows
   from their residuals. They don't cover solving for the cubic, or working out its height at a
   temperature. A residual is the exact deviation less that height, rounded to a 64-bit float.
@@ -229,20 +276,22 @@ The row for a record:
   is proved about how long that takes.
 
 ## What's only tested
-- That a kept value is printed exactly. This is tested on every finite bit pattern.
-- The fit, the turnovers and the residuals, against hand-worked cases and a fit in exact fractions.
-  That includes crowded temperatures, stray records and soaks of millions of samples.
-- That the quick way to work out the curve's height gives the same bits as the one in big integers.
-- That a refit follows the rounds above, ends, and gives up only when it should, against a model in
-  exact fractions. That includes the residuals of samples where the curve is huge.
-- Reading `--range` and `--join`, and that the summary's `fit from` and `residuals:` go by the
+These are checked on many logs, but not on every one. `stet test --scripts` runs the tests.
+- A kept value is printed exactly. This is tested on every finite bit pattern.
+- The fit, the turnovers and the residuals match cases that were worked by hand, and a fit in exact
+  fractions. That includes crowded temperatures, stray records and soaks of millions of samples.
+- The quick way to work out the curve's height gives the same bits as the one in big integers.
+- A refit follows the rounds above, ends, and gives up only when a model in exact fractions does. Its
+  residuals match the model's, even where the curve is huge.
+- `--range` and `--join` are read rightly, and the summary's `fit from` and `residuals:` go by the
   used samples.
-- That `--join` moves no curve or residual, and changes nothing in a report with no fit.
-- That a sample whose exact residual is just the threshold isn't marked, and one that's past it by a
-  part in 10^15 is.
-- Which sample is the peak when several tie, and which side a tie takes, on flat and bent curves.
-- The summary's text, a row's flags and residual, and the other exit codes, on logs of up to 20
-  million records.
-- That the wrong file is refused at its first wrong byte, and how much memory that and a long log
-  take.
-- How long a noisy refit takes. `slow/refits.py` has the longest ones, and is run by hand.
+- `--join` moves no curve or residual, and changes nothing in a report with no fit.
+- A sample whose exact residual is just the threshold isn't marked, and one that's past it by a part
+  in 10^15 is.
+- When several samples tie, the peak and the side are those that NOTES.md gives, on flat and bent
+  curves.
+- The summary's text, a row's flags and residual, and the other exit codes are right, on logs of up
+  to 20 million records.
+- The wrong file is refused at its first wrong byte, and takes little memory. A long log takes about
+  the memory that's given above.
+- A noisy refit takes seconds. `slow/refits.py` times the longest ones, and is run by hand.

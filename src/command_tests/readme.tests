@@ -5,6 +5,7 @@ import ../sample_logs { crystal }
 import ../sample_sweeps { at_cut }
 
 const readme_sample: [u8] = embed "../../samples/crystal-1042.fcl"
+const s_shaped_sample: [u8] = embed "../../samples/crystal-7.fcl"
 
 test "the sample in README.md" with scenarios {
   with_log(readme_sample, () => {
@@ -28,6 +29,21 @@ test "the sample in README.md" with scenarios {
 
         """,
     }
+  })
+}
+
+test "the rows in README.md" with scenarios {
+  with_log(readme_sample, () => {
+    expect run_command("log").stdout.contains("""
+          1086      49.5                 -5.0234375       00b3        0.1410  kept
+          1092      50                   -6.625           00b4       -1.4102  kept dip 1
+          1098      50.5                 -8.328125        00b5       -3.0665  kept dip 1
+          1104      51               nan:7e00             00b6             -  rejected
+          1110      51.5                 -8.1328125       00b7       -2.7889  kept dip 1
+          1116      52                   -6.58984375      00b8       -1.2106  kept dip 1
+          1122      52.5                 -5.29296875      00b9        0.1177  kept
+
+      """)
   })
 }
 
@@ -55,6 +71,25 @@ test "the sample in README.md, with both options" with scenarios {
 
         """,
     }
+  })
+}
+
+test "the S-shaped dip in README.md" with scenarios {
+  with_log(s_shaped_sample, () => {
+    expect run_command("log --summary --refit").stdout.ends_with("""
+      2 activity dips (past 1 ppm, at most 5 C wide)
+        dip 1: 49 to 49.5 C, 2 samples, peak 4.0803 ppm at offset 60
+        dip 2: 50.5 to 51 C, 2 samples, peak -5.0785 ppm at offset 72
+      samples past the threshold: 4 in dips, 0 elsewhere
+
+      """)
+
+    expect run_command("log --summary --refit --join 1").stdout.ends_with("""
+      1 activity dip (past 1 ppm, at most 5 C wide, joined within 1 C)
+        dip 1: 49 to 51 C, 4 samples, peak -5.0785 ppm at offset 72
+      samples past the threshold: 4 in dips, 0 elsewhere
+
+      """)
   })
 }
 
