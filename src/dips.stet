@@ -214,6 +214,8 @@ fn join_pieces(pieces: [Span], levels: [Level], max_gap: F64, max_width: F64) ->
   for at, piece in pieces {
     invariant if at > 0 { dips[dips.size - 1].hottest == pieces[at - 1].hottest }
     invariant every dip in dips { is_made_of(dip, levels) and dip.width() <= max_width }
+
+    // No piece so far has been lost.
     invariant every k in 0..at {
       any dip in dips { is_part_of(pieces[k], dip) }
     }

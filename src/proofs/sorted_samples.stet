@@ -92,10 +92,7 @@ proof fn none_are_taken(log: CounterLog, band: Band, rank: floats.Rank, done: In
   decreases done
   claim fitting.count_taken(log, :within(band), rank, rank + 1, done) == 0
 
-  if done > 0 {
-    none_are_taken(log, band, rank, done - 1)
-    fitting.taken_at(log, :within(band), done - 1)
-  }
+  if done > 0 { none_are_taken(log, band, rank, done - 1) }
 }
 
 // Rounding never gives the higher of two deviations the lower residual.
